@@ -1,9 +1,11 @@
 // The volunteers' rules: the index table, the averaging periods and what counts as enough evidence.
 import json { Json }
-import ./scale { Bands, Breakpoints, Name, Thousandths }
+import ./scale { Bands, Breakpoints, Name }
+
+pub type Millionths = Decimal(6)
 
 // A value that a monitor could really report, before it's calibrated.
-pub type Level = Thousandths where 0 <= it <= 1_000_000
+pub type Level = Millionths where 0 <= it <= 1_000_000
 
 // From one hour to a leap year.
 pub type Span = Int where 1 <= it <= 8784
