@@ -1,0 +1,79 @@
+// Rolling averages over the hours that are valid.
+import ./scale { Concentration, Thousandths }
+import ./screening { Hour }
+import ./series { Series }
+import ./standard { Pollutant, Span }
+
+pub spec fn valid_value(series: Series, hour: Int) -> Concentration? {
+  if series.hours.get(hour) is some(:valid(concentration)) { concentration } else { none }
+}
+
+// The number of valid hours among the `span` hours that end with `last`.
+pub spec fn valid_hours_in(series: Series, last: Hour, span: Int) -> Int {
+  range_list(last - span + 1, last + 1).count(hour => valid_value(series, hour) is not none)
+}
+
+// The sum of those hours, in thousandths.
+pub spec fn total_in(series: Series, last: Hour, span: Int) -> Int {
+  range_list(last - span + 1, last + 1).sum(hour => (valid_value(series, hour) else 0).units)
+}
+
+data Window { total: Thousandths, valid_hours: Int }
+
+fn window(series: Series, last: Hour, span: Span) -> Window {
+  claim result.valid_hours == valid_hours_in(series, last, span)
+  claim result.total.units == total_in(series, last, span)
+  claim 0 <= result.valid_hours <= span
+  claim 0 <= result.total.units <= result.valid_hours * 1_000_000_000_000
+
+  var total: Thousandths = 0, valid_hours = 0
+  for hour in last - span + 1..last + 1 {
+    concentration = series.valid_at(hour) else continue
+    total += concentration
+    valid_hours += 1
+  }
+
+  Window { total, valid_hours }
+}
+
+// The average of the period that ends with the hour `last`, or none if it has too few valid hours.
+// It's rounded up to a thousandth, which never moves it across a breakpoint.
+pub fn rolling_average(pollutant: Pollutant, series: Series, last: Hour) -> Concentration? {
+  spec count = valid_hours_in(series, last, pollutant.average_hours)
+  spec total = total_in(series, last, pollutant.average_hours)
+  claim (result is not none) == (count >= pollutant.min_hours_per_average)
+  claim if result is some(mean) { (mean.units - 1) * count < total <= mean.units * count }
+
+  found = window(series, last, pollutant.average_hours)
+  if found.valid_hours < pollutant.min_hours_per_average { return none }
+  found.total.div(found.valid_hours, :ceiling)
+}
+
+// However many hours are missing, an average is never cleaner than all of its valid hours.
+pub proof fn gaps_never_dilute(
+  pollutant: Pollutant,
+  series: Series,
+  last: Hour,
+  lowest: Concentration,
+) {
+  require every hour in last - pollutant.average_hours + 1..last + 1 {
+    if valid_value(series, hour) is some(concentration) { concentration >= lowest }
+  }
+
+  claim if rolling_average(pollutant, series, last) is some(mean) { mean >= lowest }
+
+  total_is_at_least(series, last, pollutant.average_hours, lowest)
+}
+
+proof fn total_is_at_least(series: Series, last: Hour, span: Int, lowest: Concentration) {
+  require span >= 0
+  require every hour in last - span + 1..last + 1 {
+    if valid_value(series, hour) is some(concentration) { concentration >= lowest }
+  }
+
+  decreases span
+
+  claim total_in(series, last, span) >= lowest.units * valid_hours_in(series, last, span)
+
+  if span > 0 { total_is_at_least(series, last - 1, span - 1, lowest) }
+}
