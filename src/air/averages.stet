@@ -49,6 +49,15 @@ pub fn rolling_average(pollutant: Pollutant, series: Series, last: Hour) -> Conc
   found.total.div(found.valid_hours, :ceiling)
 }
 
+// The least that the period's true average could be, whatever the other hours held. It's a reason
+// to distrust a cleaner figure, and is never a figure to publish a band from.
+pub fn lower_bound(pollutant: Pollutant, series: Series, last: Hour) -> Concentration {
+  spec span = pollutant.average_hours
+  claim (result.units - 1) * span < total_in(series, last, span) <= result.units * span
+
+  window(series, last, pollutant.average_hours).total.div(pollutant.average_hours, :ceiling)
+}
+
 // However many hours are missing, an average is never cleaner than all of its valid hours.
 pub proof fn gaps_never_dilute(
   pollutant: Pollutant,

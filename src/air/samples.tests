@@ -1,4 +1,5 @@
 // Values that the tests of several modules share.
+import time
 import ./scale { Concentration }
 import ./screening { Hour }
 import ./series { Series, Status }
@@ -18,4 +19,11 @@ pub fn series_from(first: Hour, values: [Concentration?]) -> Series {
   }
 
   Series { hours }
+}
+
+pub fn date(text: Str) -> time.Date { time.Date.parse(text) else panic("{text} is a date") }
+
+// The same value for `count` hours, where none is a missing hour.
+pub fn hours_of(count: Size, value: Concentration?) -> List<Concentration?> {
+  List.filled(count, value)
 }

@@ -1,0 +1,130 @@
+// What one pollutant's readings say about one day.
+import time
+import ./averages { lower_bound, rolling_average, total_in, valid_hours_in }
+import ./scale { Concentration }
+import ./screening { Hour }
+import ./series { Series }
+import ./standard { Pollutant }
+
+pub data HourCounts { valid: Int = 0, stuck: Int = 0, impossible: Int = 0, missing: Int = 0 }
+
+pub data Evidence {
+  hours: HourCounts,
+  average: Concentration?,  // none if the day has too few valid hours
+  at_least: Concentration,  // what the valid hours prove, however few they are
+}
+
+pub fn first_hour(date: time.Date) -> Hour { date.day_number() * 24 }
+
+pub fn last_hour(date: time.Date) -> Hour { first_hour(date) + 23 }
+
+// Whether the average that ends with this hour is one of those that can stand for the day.
+pub spec fn stands_for(pollutant: Pollutant, date: time.Date, last: Hour) -> Bool {
+  match pollutant.daily {
+    :closing => last == last_hour(date)
+    :highest => first_hour(date) <= last <= last_hour(date)
+  }
+}
+
+// Whether the day has enough valid hours, and so does one of the averages that can stand for it.
+pub spec fn has_enough_hours(pollutant: Pollutant, series: Series, date: time.Date) -> Bool {
+  valid_hours_in(series, last_hour(date), 24) >= pollutant.min_hours_per_day
+    and any last in first_hour(date)..last_hour(date) + 1 {
+      stands_for(pollutant, date, last)
+        and valid_hours_in(series, last, pollutant.average_hours) >= pollutant.min_hours_per_average
+    }
+}
+
+fn count_hours(series: Series, date: time.Date) -> HourCounts {
+  claim result.valid == valid_hours_in(series, last_hour(date), 24)
+  claim result.valid + result.stuck + result.impossible + result.missing == 24
+
+  var counts = HourCounts {}
+  for hour in first_hour(date)..last_hour(date) + 1 {
+    invariant counts.valid + counts.stuck + counts.impossible + counts.missing
+      == hour - first_hour(date)
+
+    match series.hours.get(hour) {
+      some(:valid(_)) => counts.valid += 1
+      some(:stuck) => counts.stuck += 1
+      some(:impossible) => counts.impossible += 1
+      none => counts.missing += 1
+    }
+  }
+
+  counts
+}
+
+fn first_end(pollutant: Pollutant, date: time.Date) -> Hour {
+  match pollutant.daily {
+    :closing => last_hour(date)
+    :highest => first_hour(date)
+  }
+}
+
+fn highest_average(pollutant: Pollutant, series: Series, from: Hour, to: Hour) -> Concentration? {
+  claim every last in from..to {
+    if rolling_average(pollutant, series, last) is some(mean) {
+      result is some(top) and mean <= top
+    }
+  }
+
+  claim result is none
+    or any last in from..to { rolling_average(pollutant, series, last) == result }
+
+  var highest: Concentration? = none
+  for last in from..to {
+    mean = rolling_average(pollutant, series, last) else continue
+    highest = max(mean, highest else mean)
+  }
+
+  highest
+}
+
+fn highest_lower_bound(
+  pollutant: Pollutant,
+  series: Series,
+  from: Hour,
+  to: Hour,
+) -> Concentration {
+  claim every last in from..to {
+    total_in(series, last, pollutant.average_hours) <= result.units * pollutant.average_hours
+  }
+
+  var highest: Concentration = 0
+  for last in from..to { highest = max(highest, lower_bound(pollutant, series, last)) }
+  highest
+}
+
+pub fn Evidence.new(pollutant: Pollutant, series: Series, date: time.Date) -> Evidence {
+  claim (result.average is not none) == has_enough_hours(pollutant, series, date)
+
+  // The day's figure is the highest of the averages that can stand for it.
+  claim if result.average is some(top) {
+    (any last in first_hour(date)..last_hour(date) + 1 {
+      stands_for(pollutant, date, last) and rolling_average(pollutant, series, last) == top
+    })
+      and every last in first_hour(date)..last_hour(date) + 1 {
+        if stands_for(pollutant, date, last)
+            and rolling_average(pollutant, series, last) is some(mean) {
+          mean <= top
+        }
+      }
+  }
+
+  claim every last in first_hour(date)..last_hour(date) + 1 {
+    if stands_for(pollutant, date, last) {
+      total_in(series, last, pollutant.average_hours)
+        <= result.at_least.units * pollutant.average_hours
+    }
+  }
+
+  hours = count_hours(series, date)
+  (from, to) = (first_end(pollutant, date), last_hour(date) + 1)
+  is_complete = hours.valid >= pollutant.min_hours_per_day
+  Evidence {
+    hours,
+    average: if is_complete { highest_average(pollutant, series, from, to) } else { none },
+    at_least: highest_lower_bound(pollutant, series, from, to),
+  }
+}

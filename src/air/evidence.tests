@@ -1,0 +1,49 @@
+import ./samples { date, delhi, hours_of, series_from }
+
+fn pm25() -> Pollutant { delhi().pollutants[0] }
+fn ozone() -> Pollutant { delhi().pollutants[5] }
+
+// The evidence for a day, from values that start `hours_before` its midnight.
+fn evidence(pollutant: Pollutant, values: [Concentration?], hours_before: Int = 0) -> Evidence {
+  day = date("2026-11-01")
+  Evidence(pollutant, series_from(first_hour(day) - hours_before, values), day)
+}
+
+test "a closing average of 24 hours covers just the calendar day" {
+  values = hours_of(5, 900) + hours_of(12, 40) + hours_of(12, 60) + hours_of(5, 900)
+  expect evidence(pm25(), values, hours_before: 5).average == 50
+}
+
+test "the highest average may begin the evening before" {
+  expect evidence(ozone(), hours_of(8, 200) + hours_of(20, 10), hours_before: 4).average == 200
+  expect evidence(ozone(), hours_of(8, 200) + hours_of(24, 8), hours_before: 8).average == 176
+}
+
+test "a day needs its own valid hours, whatever the day before had" {
+  expect evidence(pm25(), hours_of(16, 120)).average == 120
+  expect evidence(pm25(), hours_of(15, 120)).average is none
+  expect evidence(ozone(), hours_of(39, 120), hours_before: 24).average is none
+}
+
+test "a day with enough hours still needs a complete average" {
+  strict = Pollutant { ..ozone(), min_hours_per_average: 8 }
+  block = hours_of(7, 50) + hours_of(1, none)
+  found = evidence(strict, block + block + block)
+  expect found.hours.valid == 21 and found.average is none
+}
+
+test "too few hours still prove a lower bound" {
+  expect evidence(pm25(), hours_of(12, 400)).at_least == 200
+  expect evidence(ozone(), hours_of(10, none) + hours_of(4, 400)).at_least == 200
+  expect evidence(pm25(), []).at_least == 0
+}
+
+test "each hour of the day is accounted for" {
+  var series = series_from(-24, hours_of(18, 70))
+  series.hours[-3] = :stuck
+  series.hours[-2] = :stuck
+  series.hours[-1] = :impossible
+  series.hours[0] = :impossible
+  expect Evidence(pm25(), series, date("1969-12-31")).hours
+    == HourCounts { valid: 18, stuck: 2, impossible: 1, missing: 3 }
+}
