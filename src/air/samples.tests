@@ -1,5 +1,6 @@
 // Values that the tests of several modules share.
 import time
+import ./evidence { Evidence, HourCounts }
 import ./scale { Concentration }
 import ./screening { Hour }
 import ./series { Series, Status }
@@ -26,4 +27,13 @@ pub fn date(text: Str) -> time.Date { time.Date.parse(text) else panic("{text} i
 // The same value for `count` hours, where none is a missing hour.
 pub fn hours_of(count: Size, value: Concentration?) -> List<Concentration?> {
   List.filled(count, value)
+}
+
+// The evidence of whole days at these averages, in the example's order: PM2.5, PM10, NO2, SO2, CO
+// and O3. A pollutant has no hours if it's none or the list stops before it.
+pub fn whole_days(averages: [Concentration?]) -> List<Evidence> {
+  List.filled_by(6, i => match averages.get(i) {
+    some(some(average)) => Evidence { hours: HourCounts { valid: 24 }, average, at_least: average }
+    else => Evidence { hours: HourCounts { missing: 24 }, average: none, at_least: 0 }
+  })
 }

@@ -1,0 +1,120 @@
+// Decides a day's band from the evidence for each pollutant, or why there can't be one.
+import ./evidence { Evidence }
+import ./scale { Concentration, band_of, index_of }
+import ./standard { Standard }
+
+pub data Rating { pollutant: Size, band: Size, index: Int }
+
+pub type Shortfall =
+  | too_few_pollutants(counted: Int)
+  | no_required_pollutant
+  // The hours that were too few to count put this pollutant in a worse band than the rest would
+  // give.
+  | worse_than_counted(pollutant: Size, band: Size)
+
+pub type Verdict = published(worst: Rating) | withheld(Shortfall)
+
+pub fn rate(rules: Standard, pollutant: Size, concentration: Concentration) -> Rating {
+  require pollutant < rules.pollutants.size
+
+  breakpoints = rules.pollutants[pollutant].breakpoints
+  Rating {
+    pollutant,
+    band: band_of(breakpoints, concentration),
+    index: index_of(rules.bands, breakpoints, concentration),
+  }
+}
+
+pub spec fn has_enough_pollutants(rules: Standard, evidence: [Evidence]) -> Bool {
+  evidence.count(each => each.average is not none) >= rules.min_pollutants
+    and (rules.needs_one_of.is_empty() or any i in 0..min(evidence.size, rules.pollutants.size) {
+      evidence[i].average is not none and rules.needs_one_of.has(rules.pollutants[i].name)
+    })
+}
+
+fn has_required_pollutant(rules: Standard, evidence: [Evidence]) -> Bool {
+  require evidence.size == rules.pollutants.size
+
+  rules.needs_one_of.is_empty() or any i in 0..evidence.size {
+    evidence[i].average is not none and rules.needs_one_of.has(rules.pollutants[i].name)
+  }
+}
+
+// Rates the highest of these concentrations, one for each pollutant. A tie goes to the first.
+fn worst_of(rules: Standard, concentrations: [Concentration?]) -> Rating? {
+  require concentrations.size == rules.pollutants.size
+
+  claim (result is none) == every each in concentrations { each is none }
+  claim if result is some(top) {
+    top.pollutant < concentrations.size
+      and concentrations[top.pollutant] is some(concentration)
+      and top == rate(rules, top.pollutant, concentration)
+  }
+
+  claim every i in 0..concentrations.size {
+    if concentrations[i] is some(concentration) and result is some(top) {
+      rate(rules, i, concentration).index <= top.index
+        and rate(rules, i, concentration).band <= top.band
+    }
+  }
+
+  var worst: Rating? = none
+  for pollutant, each in concentrations {
+    rating = rate(rules, pollutant, each else continue)
+    if worst is some(leader) and leader.index >= rating.index { continue }
+    worst = rating
+  }
+
+  worst
+}
+
+// `evidence` has an entry for each of the standard's pollutants, in order.
+pub fn judge(rules: Standard, evidence: [Evidence]) -> Verdict {
+  require evidence.size == rules.pollutants.size
+
+  claim if result is :published(_) { has_enough_pollutants(rules, evidence) }
+
+  // The band and the index are those of the pollutant that's named.
+  claim if result is :published(top) {
+    top.pollutant < evidence.size
+      and evidence[top.pollutant].average is some(average)
+      and top == rate(rules, top.pollutant, average)
+  }
+
+  // No pollutant is worse, not even on the strength of hours that were too few to count.
+  claim every i in 0..evidence.size {
+    if result is :published(top) {
+      rate(rules, i, evidence[i].at_least).band <= top.band
+        and if evidence[i].average is some(average) {
+          rate(rules, i, average).index <= top.index and rate(rules, i, average).band <= top.band
+        }
+    }
+  }
+
+  // A band is only withheld for a true reason.
+  claim if result is :withheld(:too_few_pollutants(_) | :no_required_pollutant) {
+    not has_enough_pollutants(rules, evidence)
+  }
+
+  claim if result is :withheld(:worse_than_counted(culprit, band)) {
+    culprit < evidence.size
+      and band == rate(rules, culprit, evidence[culprit].at_least).band
+      and every i in 0..evidence.size {
+        if evidence[i].average is some(average) { rate(rules, i, average).band < band }
+      }
+  }
+
+  counted = evidence.count(each => each.average is not none)
+  if counted < rules.min_pollutants { return :withheld(:too_few_pollutants(counted)) }
+  if not has_required_pollutant(rules, evidence) { return :withheld(:no_required_pollutant) }
+
+  worst = worst_of(rules, evidence.map(each => each.average))
+    else panic("at least one pollutant is counted")
+  proven = worst_of(rules, evidence.map(each => some(each.at_least)))
+    else panic("there's at least one pollutant")
+  if proven.band > worst.band {
+    return :withheld(:worse_than_counted(proven.pollutant, proven.band))
+  }
+
+  :published(worst)
+}
