@@ -1,6 +1,7 @@
 // Values that the tests of several modules share.
 import time
 import ./evidence { Evidence, HourCounts }
+import ./monitor { Monitor }
 import ./scale { Concentration }
 import ./screening { Hour }
 import ./series { Series, Status }
@@ -36,4 +37,12 @@ pub fn whole_days(averages: [Concentration?]) -> List<Evidence> {
     some(some(average)) => Evidence { hours: HourCounts { valid: 24 }, average, at_least: average }
     else => Evidence { hours: HourCounts { missing: 24 }, average: none, at_least: 0 }
   })
+}
+
+// A monitor with these hours from the start of 2026-11-01, in the example's order of pollutants.
+pub fn monitor_with(values: [List<Concentration?>]) -> Monitor {
+  start = evidence.first_hour(date("2026-11-01"))
+  var all = values.map(hours => series_from(start, hours))
+  all.grow_to(6, Series { hours: Map() })
+  Monitor { name: "Okhla", rules: delhi(), series: all }
 }

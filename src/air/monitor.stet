@@ -1,0 +1,95 @@
+// A monitor's bulletin for each day.
+import time
+import ./evidence { Evidence, has_enough_hours }
+import ./reductions { Reduction, is_clean_enough, is_exact }
+import ./series { Series }
+import ./standard { Standard }
+import ./verdict { Verdict }
+
+// `series` has an entry for each of the standard's pollutants, in order.
+pub data Monitor { name: Text, rules: Standard, series: List<Series> }
+  where series.size == rules.pollutants.size
+
+pub type Standing = within | over | unknown
+
+// Only `Monitor.bulletin` makes one, so no other code can publish a band.
+pub type Bulletin {
+  pub readonly date: time.Date,
+  pub readonly evidence: List<Evidence>,  // for each of the standard's pollutants, in order
+  pub readonly verdict: Verdict,
+  pub readonly standing: Standing,
+  pub readonly reductions: List<Reduction>,  // to reach the next cleaner band, if there is one
+}
+
+fn Monitor.weigh(self, date: time.Date) -> List<Evidence> {
+  claim result.size == @series.size
+  claim every i in 0..result.size {
+    result[i] == Evidence(@rules.pollutants[i], @series[i], date)
+  }
+
+  claim every i in 0..result.size {
+    (result[i].average is not none) == has_enough_hours(@rules.pollutants[i], @series[i], date)
+  }
+
+  var found = List<Evidence>()
+  for i, pollutant in @rules.pollutants { found.push(Evidence(pollutant, @series[i], date)) }
+  found
+}
+
+pub fn Monitor.bulletin(self, date: time.Date) -> Bulletin {
+  claim result.date == date and result.evidence == @weigh(date)
+  claim result.verdict == verdict.judge(@rules, result.evidence)
+
+  // No band is published without the required number of valid hours and pollutants.
+  claim every i in 0..@series.size {
+    (result.evidence[i].average is not none)
+      == has_enough_hours(@rules.pollutants[i], @series[i], date)
+  }
+
+  claim if result.verdict is :published(_) {
+    verdict.has_enough_pollutants(@rules, result.evidence)
+  }
+
+  claim match result.verdict {
+    :published(top) => result.standing
+      == if top.band <= @rules.limit_band() { :within } else { :over }
+    :withheld(_) => result.standing == :unknown
+  }
+
+  // A day is never called within the limit while any pollutant is known to be over it.
+  claim every i in 0..@series.size {
+    if result.standing == :within {
+      is_clean_enough(@rules, i, result.evidence[i], @rules.limit_band())
+    }
+  }
+
+  // The reductions aim at the next cleaner band, and leave out no pollutant that's above it.
+  claim if result.verdict is :published(top) and top.band > 0 {
+    (every cut in result.reductions { is_exact(@rules, result.evidence, top.band - 1, cut) })
+      and every i in 0..@series.size {
+        is_clean_enough(@rules, i, result.evidence[i], top.band - 1)
+          or any cut in result.reductions { cut.pollutant == i }
+      }
+  } else {
+    result.reductions.is_empty()
+  }
+
+  found = @weigh(date)
+  judged = verdict.judge(@rules, found)
+  :published(worst) = judged else return Bulletin {
+    date,
+    evidence: found,
+    verdict: judged,
+    standing: :unknown,
+    reductions: [],
+  }
+
+  cuts = if worst.band == 0 {
+    List<Reduction>()
+  } else {
+    reductions.to_reach(@rules, found, worst.band - 1)
+  }
+
+  standing: Standing = if worst.band <= @rules.limit_band() { :within } else { :over }
+  Bulletin { date, evidence: found, verdict: judged, standing, reductions: cuts }
+}

@@ -1,0 +1,32 @@
+import ./samples { date, hours_of, monitor_with }
+import ./verdict { Rating }
+import ./scale
+
+// The bulletin for a day with this PM2.5, and with clean PM10, NO2 and SO2.
+fn bulletin_for(pm25: List<scale.Concentration?>) -> Bulletin {
+  clean = hours_of(24, 10)
+  monitor_with([pm25, clean, clean, clean]).bulletin(date("2026-11-01"))
+}
+
+test "a day in the cleanest band needs no reductions" {
+  day = bulletin_for(hours_of(24, 30))
+  expect day.verdict == :published(Rating { pollutant: 0, band: 0, index: 50 })
+  expect day.standing == :within and day.reductions.is_empty()
+}
+
+test "a day at the limit is within it, and still has a cleaner band to reach" {
+  day = bulletin_for(hours_of(24, 60))
+  expect day.standing == :within
+  expect day.reductions == [Reduction { pollutant: 0, from: 60, to: 30, is_lower_bound: false }]
+  expect bulletin_for(hours_of(24, 60.001)).standing == :over
+}
+
+test "a day past the end of the table aims for the band below the last" {
+  expect bulletin_for(hours_of(24, 900)).reductions.map(cut => cut.to) == [250]
+}
+
+test "a sensor that dies during a smog doesn't leave a clean day" {
+  day = bulletin_for(hours_of(15, 401))
+  expect day.verdict == :withheld(:worse_than_counted(0, 5))
+  expect day.standing == :unknown and day.reductions.is_empty()
+}
