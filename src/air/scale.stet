@@ -6,7 +6,10 @@ pub type Thousandths = Decimal(3)
 pub type Concentration = Thousandths where 0 <= it <= 1_000_000_000
 pub type TopIndex = Int where 1 <= it <= 1_000_000
 
-pub type Name = Text where not it.is_blank(), "can't be blank"
+// A name with a line break in it could pass for another line of a bulletin.
+pub type Name = Text
+  where not it.is_blank(), "can't be blank",
+    not it.chars.any(c => c.is_unsafe_to_print()), "can't have a control character"
 
 pub data Band is Json { name: Name, top_index: TopIndex }
 

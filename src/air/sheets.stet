@@ -1,0 +1,89 @@
+// Reads the volunteers' CSV files into a logbook. After a failure, it holds the rows before that
+// one.
+import csv
+import time
+import ./logbook { Logbook }
+import ./scale { Name }
+import ./screening { Reading }
+import ./series { Factor }
+import ./standard { Millionths }
+
+pub data BadRow { line: Int, reason: Text }
+
+pub BadRow is Shown {
+  fn text(self) -> Text { "line {@line}: {@reason}" }
+}
+
+data ReadingRow is csv.Csv { monitor: Name, time: Text, pollutant: Text, value: Text }
+data FactorRow is csv.Csv { monitor: Name, pollutant: Text, from: time.Date, factor: Factor }
+
+// What monitors and spreadsheets write for an hour that has no value.
+const no_value: List<Text> = ["", "-", "na", "n/a", "nan", "none", "null"]
+
+// A time zone is refused, since ignoring it would put the hour in the wrong day.
+fn parse_hour(text: Str) -> (time.Date, time.Hour)? {
+  (day, clock) = if text.has('T') { text.cut('T') } else { text.cut(' ') }
+  start = try time.TimeOfDay.parse(try clock)
+  if start.minute != 0 or start.second != 0 or start.ms != 0 { return none }
+  (try time.Date.parse(day), start.hour)
+}
+
+fn parse_reading(text: Str) -> Reading? {
+  if Millionths.read(text) is some(value) { return :measured(value) }
+
+  // Exports have numbers such as 45.333333333333336, and a broken sensor may report 3.4e38 or inf.
+  number = try (text.to_float() else text.to_inf_or_nan())
+  if Millionths.from_float(number, :half_up) is some(rounded) {
+    :measured(rounded)
+  } else {
+    :off_scale
+  }
+}
+
+// Column names are checked first, so that the wrong file is refused even if it has no rows.
+fn open_sheet(text: Str, columns: [Text]) -> csv.Reader {
+  var rows = csv.named_reader(text, ',')
+  rows.rename_columns(name => name.trim().lower_ascii())
+  for column in columns {
+    if not rows.names.has(column) {
+      fail BadRow { line: 1, reason: "there's no column named {column}" }
+    }
+  }
+
+  rows
+}
+
+// The columns are monitor, time, pollutant and value.
+pub fn add_readings(edit book: Logbook, text: Str) {
+  var rows = open_sheet(text, csv.column_names<ReadingRow>())
+  while rows.next() {
+    if rows.row.all(cell => cell.is_blank()) { continue }
+    row = rows.decode<ReadingRow>(csv.RecordOptions { trim_cells: true })
+    (date, hour) = parse_hour(row.time) else fail BadRow {
+      line: rows.line,
+      reason: "the time must be the start of a local hour, as in 2026-11-01 13:00",
+    }
+
+    var reading: Reading? = none
+    if not no_value.has(row.value.lower_ascii()) {
+      reading = parse_reading(row.value)
+        else fail BadRow { line: rows.line, reason: "the value must be a number, or blank" }
+    }
+
+    book.add_reading(row.monitor, row.pollutant, date, hour, reading) catch e {
+      fail BadRow { line: rows.line, reason: "{row.pollutant}: {e.message}" }
+    }
+  }
+}
+
+// The columns are monitor, pollutant, from and factor.
+pub fn add_calibrations(edit book: Logbook, text: Str) {
+  var rows = open_sheet(text, csv.column_names<FactorRow>())
+  while rows.next() {
+    if rows.row.all(cell => cell.is_blank()) { continue }
+    row = rows.decode<FactorRow>(csv.RecordOptions { trim_cells: true })
+    book.add_calibration(row.monitor, row.pollutant, row.from, row.factor) catch e {
+      fail BadRow { line: rows.line, reason: "{row.pollutant}: {e.message}" }
+    }
+  }
+}
