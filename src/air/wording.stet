@@ -1,0 +1,89 @@
+// Bulletins and tallies as text for the public.
+import ./evidence { Evidence, HourCounts }
+import ./monitor { Bulletin, Monitor, Standing }
+import ./reductions { Reduction }
+import ./scale { Concentration }
+import ./standard { Standard }
+import ./tally { Period, Tally }
+import ./verdict { Shortfall }
+
+fn figure(concentration: Concentration) -> Text { concentration.text().without_trailing_zeros() }
+
+table standing_text(standing: Standing) -> Str {
+  :within  => "within the limit"
+  :over    => "over the limit"
+  :unknown => "unknown"
+}
+
+fn shortfall_text(rules: Standard, shortfall: Shortfall) -> Text {
+  match shortfall {
+    :too_few_pollutants(counted) => {
+      "Enough valid hours for {counted.with_noun("pollutant", "pollutants")}, and a band needs {rules.min_pollutants}."
+    }
+    :no_required_pollutant =>
+      "A band needs enough valid hours of {rules.needs_one_of.join(" or ")}."
+    :worse_than_counted(pollutant, band) => {
+      culprit = rules.pollutants[pollutant].name
+      "{culprit} is at least {rules.bands[band].name}, but on too few valid hours to set the band."
+    }
+  }
+}
+
+fn reduction_text(rules: Standard, cut: Reduction) -> Text {
+  pollutant = rules.pollutants[cut.pollutant]
+  hedge = if cut.is_lower_bound { "at least " } else { "" }
+  amount = "{hedge}{figure(cut.amount())} {pollutant.unit} ({cut.percent()}%)"
+  "cut {pollutant.name} by {amount}, to {figure(cut.to)}"
+}
+
+fn hours_text(hours: HourCounts) -> Text {
+  var text = hours.valid.with_noun("valid hour", "valid hours")
+  if hours.stuck > 0 { text += ", {hours.stuck} stuck" }
+  if hours.impossible > 0 { text += ", {hours.impossible} impossible" }
+  if hours.missing > 0 { text += ", {hours.missing} missing" }
+  text
+}
+
+fn evidence_text(rules: Standard, position: Size, found: Evidence) -> Text {
+  pollutant = rules.pollutants[position]
+  finding = if found.average is some(average) {
+    "{figure(average)} {pollutant.unit}, index {verdict.rate(rules, position, average).index}"
+  } else if found.hours.valid < pollutant.min_hours_per_day {
+    "not counted, needs {pollutant.min_hours_per_day} in the day"
+  } else {
+    "not counted, needs {pollutant.min_hours_per_average} in a period of {pollutant.average_hours}"
+  }
+
+  "{pollutant.name} ({hours_text(found.hours)}): {finding}"
+}
+
+// `day` has to be one of this monitor's bulletins.
+pub fn bulletin_text(station: Monitor, day: Bulletin) -> Text {
+  rules = station.rules
+  var text = "{station.name}, {day.date}: "
+  match day.verdict {
+    :published(worst) => {
+      band = "{rules.bands[worst.band].name} (index {worst.index})"
+      text += "{band}, set by {rules.pollutants[worst.pollutant].name}, {standing_text(day.standing)}\n"
+      if worst.band == 0 {
+        text += "  This is the cleanest band.\n"
+      } else {
+        text += "  To reach {rules.bands[worst.band - 1].name}:\n"
+      }
+    }
+    :withheld(shortfall) => {
+      text += "{standing_text(day.standing)}, the evidence is too thin to publish a band\n"
+      text += "  {shortfall_text(rules, shortfall)}\n"
+    }
+  }
+
+  for cut in day.reductions { text += "    {reduction_text(rules, cut)}\n" }
+  for i, found in day.evidence { text += "  {evidence_text(rules, i, found)}\n" }
+  text
+}
+
+pub fn tally_text(station: Monitor, period: Period, counts: Tally) -> Text {
+  days = "{period.first} to {period.last} ({counts.days().with_noun("day", "days")})"
+  within = "{counts.within} within the limit of {station.rules.limit}"
+  "{station.name}, {days}: {within}, {counts.over} over it, {counts.unknown} unknown\n"
+}

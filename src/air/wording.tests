@@ -1,0 +1,64 @@
+import ./samples { date, hours_of, monitor_with }
+
+fn lines_for(station: Monitor) -> List<Text> {
+  bulletin_text(station, station.bulletin(date("2026-11-01"))).lines().map(line => Text(line))
+}
+
+fn all_day(value: Concentration) -> List<Concentration?> { hours_of(24, value) }
+
+test "a bulletin names the pollutant, the reductions and the evidence" {
+  var station = monitor_with([all_day(105.5), all_day(260), hours_of(21, 20), hours_of(1, 5)])
+  midnight = evidence.first_hour(date("2026-11-01"))
+  station.series[2].hours[midnight + 22] = :stuck
+  station.series[2].hours[midnight + 23] = :impossible
+  expect lines_for(station) == [
+    "Okhla, 2026-11-01: Poor (index 252), set by PM2.5, over the limit",
+    "  To reach Moderate:",
+    "    cut PM2.5 by 15.5 µg/m³ (15%), to 90",
+    "    cut PM10 by 10 µg/m³ (4%), to 250",
+    "  PM2.5 (24 valid hours): 105.5 µg/m³, index 252",
+    "  PM10 (24 valid hours): 260 µg/m³, index 210",
+    "  NO2 (21 valid hours, 1 stuck, 1 impossible, 1 missing): 20 µg/m³, index 25",
+    "  SO2 (1 valid hour, 23 missing): not counted, needs 16 in the day",
+    "  CO (0 valid hours, 24 missing): not counted, needs 16 in the day",
+    "  O3 (0 valid hours, 24 missing): not counted, needs 16 in the day",
+  ]
+}
+
+test "the cleanest band has nothing to cut" {
+  expect lines_for(monitor_with([all_day(3), all_day(20), all_day(4)]))[..2] == [
+    "Okhla, 2026-11-01: Good (index 20), set by PM10, within the limit",
+    "  This is the cleanest band.",
+  ]
+}
+
+test "a cut that rests on too few hours is marked as a minimum" {
+  station = monitor_with([hours_of(12, 200), all_day(260), all_day(4), all_day(4)])
+  expect lines_for(station)[2] == "    cut PM2.5 by at least 10 µg/m³ (10%), to 90"
+}
+
+test "a withheld band comes with its reason" {
+  low = all_day(0.5)
+  expect lines_for(monitor_with([low]))[..2] == [
+    "Okhla, 2026-11-01: unknown, the evidence is too thin to publish a band",
+    "  Enough valid hours for 1 pollutant, and a band needs 3.",
+  ]
+
+  expect lines_for(monitor_with([[], [], low, low, low]))[1]
+    == "  A band needs enough valid hours of PM2.5 or PM10."
+  expect lines_for(monitor_with([hours_of(12, 400), low, low, low]))[1]
+    == "  PM2.5 is at least Very Poor, but on too few valid hours to set the band."
+}
+
+test "a pollutant with no complete average says what that needs" {
+  var station = monitor_with([hours_of(20, 5)])
+  station.rules.pollutants[0].min_hours_per_average = 22
+  expect lines_for(station)[2]
+    == "  PM2.5 (20 valid hours, 4 missing): not counted, needs 22 in a period of 24"
+}
+
+test "a tally gives all three counts" {
+  week = Period { first: date("2026-11-01"), last: date("2026-11-07") }
+  expect tally_text(monitor_with([]), week, Tally { within: 1, over: 2, unknown: 4 })
+    == "Okhla, 2026-11-01 to 2026-11-07 (7 days): 1 within the limit of Satisfactory, 2 over it, 4 unknown\n"
+}
