@@ -28,7 +28,9 @@ Options is cli.Cli { standard as "STANDARD", readings as "READINGS" }
 type Failure = bad_data(Text) | bad_request(Text) | write_failed(Text)
 
 fn read_text(file: cli.File) -> Text {
-  io.read_text(file.path()) catch e { fail Failure.bad_request("{e}") }
+  io.read_text(file.path()) catch e {
+    fail if e.reason is :not_utf8 { Failure.bad_data("{e}") } else { Failure.bad_request("{e}") }
+  }
 }
 
 fn load(options: Options) -> Logbook {

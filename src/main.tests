@@ -1,5 +1,5 @@
 // These tests run the real main on a simulated machine.
-import server/scenarios { CommandResult, run_command, start_command, write_file }
+import server/scenarios { CommandResult, read_file_bytes, run_command, start_command, write_file }
 
 const standard_json: [u8] = embed "../example/standard.json"
 const readings_csv: [u8] = embed "../example/readings.csv"
@@ -52,6 +52,9 @@ test "a mistake in a file exits with 1, and nothing is published" with scenarios
       == refused(1, "hours: line 1: there's no column named from")
     expect run_command("rules empty") == refused(1, "the files name no monitor")
 
+    write_file("latin", [0x80, 0xb5])
+    expect run_command("rules latin") == refused(1, "\"latin\": it isn't UTF-8 text")
+
     write_file("rules", standard_json.replace(`"limit": "Satisfactory"`, `"limit": "Fine"`))
     expect run_command("rules hours") == refused(1, "rules: limit isn't the name of a band")
   })
@@ -73,5 +76,32 @@ test "a reader that goes away ends the tool with 141" with scenarios {
     process = start_command("rules hours")
     process.close_output()
     expect process.wait_for_exit(1m) == 141
+  })
+}
+
+table InputFile | path: Str {
+  standard      | "rules"
+  readings      | "hours"
+  calibration   | "factors"
+}
+
+// Changes one byte of a file, or cuts the file short there.
+test "a damaged file is refused, or else every day is still counted" (
+  file: InputFile,
+  position: u16,
+  new_byte: u8?,
+) with scenarios {
+  with_example(() => {
+    var contents = read_file_bytes(file.path) else panic("the example has this file")
+    index = Int(position) % contents.size
+    if new_byte is some(byte) { contents[index] = byte } else { contents.truncate(index) }
+    write_file(file.path, contents)
+
+    outcome = run_command("rules hours --calibration factors --from 2026-11-01 --to 2026-11-03")
+    if outcome.exit_code == 0 {
+      expect outcome.stdout.contains("2026-11-01 to 2026-11-03 (3 days)")
+    } else {
+      expect outcome.exit_code == 1 and outcome.stdout == "" and outcome.stderr.contains(file.path)
+    }
   })
 }
