@@ -73,7 +73,6 @@ proof fn interpolation_rises(near: Int, far: Int, width: Int, rise: Int) {
   require 0 <= near <= far <= 1 << 40, 0 < width <= 1 << 40, 0 < rise <= 1 << 20
 
   claim interpolate(near, width, rise) <= interpolate(far, width, rise)
-  prove near * rise <= far * rise
 }
 
 pub proof fn dirtier_air_never_scores_lower(
@@ -97,8 +96,5 @@ pub proof fn dirtier_air_never_scores_lower(
       breakpoints[band].units - low,
       bands[band].top_index - low_index,
     )
-  } else {
-    prove index_of(bands, breakpoints, cleaner) <= bands[band].top_index
-    prove bands[band].top_index <= bands[band_of(breakpoints, dirtier) - 1].top_index
   }
 }

@@ -33,10 +33,11 @@ fn mark_stuck(levels: [Level], stuck_hours: Int) -> List<Bool> {
 
   var marks = List<Bool>()
   while marks.size < levels.size {
-    invariant marks.size <= levels.size
     invariant marks.size == 0
       or marks.size == levels.size
       or levels[marks.size - 1] != levels[marks.size]
+
+    // Each run that has been reached is marked in full.
     invariant every start: Int, end: Int {
       if is_run(levels, start, end) and start < marks.size {
         end <= marks.size and every i in start..end { marks[i] == (end - start >= stuck_hours) }
@@ -45,12 +46,7 @@ fn mark_stuck(levels: [Level], stuck_hours: Int) -> List<Bool> {
 
     first = marks.size
     var next = first + 1
-    while next < levels.size and levels[next] == levels[first] {
-      invariant first < next <= levels.size
-        and every i in first..next { levels[i] == levels[first] }
-
-      next += 1
-    }
+    while next < levels.size and levels[next] == levels[first] { next += 1 }
 
     marks.grow_by(next - first, next - first >= stuck_hours)
   }
