@@ -91,6 +91,10 @@ fn highest_lower_bound(
     total_in(series, last, pollutant.average_hours) <= result.units * pollutant.average_hours
   }
 
+  claim result == 0 or any last in from..to {
+    (result.units - 1) * pollutant.average_hours < total_in(series, last, pollutant.average_hours)
+  }
+
   var highest: Concentration = 0
   for last in from..to { highest = max(highest, lower_bound(pollutant, series, last)) }
   highest
@@ -112,11 +116,18 @@ pub fn Evidence.new(pollutant: Pollutant, series: Series, date: time.Date) -> Ev
       }
   }
 
+  // The lower bound is all that the valid hours prove, and no more.
   claim every last in first_hour(date)..last_hour(date) + 1 {
     if stands_for(pollutant, date, last) {
       total_in(series, last, pollutant.average_hours)
         <= result.at_least.units * pollutant.average_hours
     }
+  }
+
+  claim result.at_least == 0 or any last in first_hour(date)..last_hour(date) + 1 {
+    stands_for(pollutant, date, last)
+      and (result.at_least.units - 1) * pollutant.average_hours
+        < total_in(series, last, pollutant.average_hours)
   }
 
   hours = count_hours(series, date)

@@ -54,6 +54,12 @@ pub fn Series.new(
     }
   }
 
+  // An hour is valid exactly if screening trusted it.
+  claim every hour: Hour {
+    (result.hours.get(hour) is some(:valid(_)))
+      == (screening.screen(pollutant, readings).get(hour) is some(:trusted(_)))
+  }
+
   var hours = Map<Hour, Status>()
   for hour, screened in screening.screen(pollutant, readings) {
     hours[hour] = match screened {
