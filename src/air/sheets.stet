@@ -32,7 +32,11 @@ fn parse_reading(text: Str) -> Reading? {
   if Millionths.read(text) is some(value) { return :measured(value) }
 
   // Exports have numbers such as 45.333333333333336, and a broken sensor may report 3.4e38 or inf.
-  number = try (text.to_float() else text.to_inf_or_nan())
+  number = text.parse_float() catch e {
+    is_wild = e is :too_large or text.to_inf_or_nan() is not none
+    return if is_wild { :off_scale } else { none }
+  }
+
   if Millionths.from_float(number, :half_up) is some(rounded) {
     :measured(rounded)
   } else {

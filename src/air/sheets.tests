@@ -34,7 +34,7 @@ test "numbers are read as monitors export them" {
 }
 
 test "a wild number is an impossible reading, and doesn't stop the file" {
-  expect status_of(each("-999", "65535", "3.4e38", "99999999999999999999", "inf", "-inf"))
+  expect status_of(each("-999", "65535", "3.4e38", "1e999", "99999999999999999999", "inf", "-inf"))
     == :impossible
 }
 
