@@ -22,3 +22,28 @@
 5. Making all the reductions in a bulletin reaches the next cleaner band, and none is larger than
    it has to be.
 6. Every day is counted exactly once, as within the limit, over it or unknown.
+
+## Other rules
+
+- Each monitor is judged by itself, and monitors are printed in order of name. One that's named only
+  in the calibration file, or only by blank readings, is reported with unknown days.
+- A day is 24 hours from local midnight. A time with a zone, or off the hour, is refused.
+- A value that's blank, `-`, `NA`, `N/A`, `NaN`, `None` or `null`, in any case, is a missing hour. A
+  number of any wild size, or `inf`, is impossible. Other text is refused.
+- A repeated row counts once. Two different readings for an hour, two different factors for a date,
+  or a pollutant that isn't in the standard is refused, and then nothing is published.
+- Names of monitors and pollutants have to match exactly, apart from spaces around a CSV cell.
+  Column names may be in any case, and other columns are ignored.
+- Readings are screened before they're calibrated. A missing or impossible hour doesn't end a stuck
+  run, so later readings can show that an earlier day's were stuck, and change its bulletin.
+- Readings are kept to six decimal places. Calibrated values and averages are rounded up to three,
+  and indexes and percentages are rounded up to whole numbers.
+- The index is linear between breakpoints, starting from 0. A concentration on a breakpoint is in the
+  cleaner band. Past the last breakpoint, the band is the last one and the index keeps rising.
+- If pollutants tie on the whole-number index, the first in the standard is named.
+- A pollutant whose incomplete hours already put it above the next cleaner band gets a reduction too,
+  worded "at least".
+- To keep the arithmetic exact, a standard or factor is refused beyond these bounds: a possible
+  reading or a top index of a million, a breakpoint of a billion or with more than three decimal
+  places, an average of 8,784 hours, and a factor of 1,000 or with more than six places. A factor has
+  to be above 0.
