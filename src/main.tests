@@ -32,6 +32,33 @@ test "the example gives its report, even if its readings are given twice" with s
   })
 }
 
+// Deals the rows of a CSV file out to `path`0, `path`1 and so on, each with the header.
+fn write_in_parts(path: Str, sheet: [u8], count: Int) {
+  text = sheet.utf8_lossy()
+  lines = text.lines()
+  var parts = List.filled(count, "{lines[0]}\n")
+  for i, row in lines[1..] { parts[i % count] += "{row}\n" }
+  for i, part in parts { write_file("{path}{i}", part) }
+}
+
+test "a day's hours may be split among files, in any order" with scenarios {
+  with_example(() => {
+    write_in_parts("hours", readings_csv, 3)
+    files = each("hours0 hours1 hours2", "hours2 hours0 hours1 empty")
+    expect run_command("rules {files} --calibration factors")
+      == CommandResult { stdout: report.utf8_lossy() }
+  })
+}
+
+test "files that contradict each other are refused" with scenarios {
+  with_example(() => {
+    write_file("first", "monitor,time,pollutant,value\nOkhla,2026-11-02 09:00,PM2.5,400\n")
+    write_file("second", "monitor,time,pollutant,value\nOkhla,2026-11-02 09:00,PM2.5,40\n")
+    expect run_command("rules first second")
+      == refused(1, "second: line 2: PM2.5: this hour already has a different reading")
+  })
+}
+
 test "the period may be narrower or wider than the readings" with scenarios {
   with_example(() => {
     expect run_command("rules hours --tally-only --from 2026-11-02")

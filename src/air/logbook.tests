@@ -18,6 +18,22 @@ test "a factor applies to one pollutant at one monitor, from its date on" {
   expect pm25_at(rohini, "2026-11-02", 0) == 100
 }
 
+test "a later factor leaves the days before it alone, whichever is added first" {
+  var book = Logbook(delhi())
+  for day in ["2026-09-30", "2026-11-02", "2026-12-01"] {
+    book.add_reading("Okhla", "PM2.5", date(day), 0, :measured(51))
+  }
+
+  var factors: List<(time.Date, Factor)> = [(date("2026-10-01"), 1.5), (date("2026-12-01"), 0.9)]
+  if each(false, true) { factors.reverse() }
+  for (from, factor) in factors { book.add_calibration("Okhla", "PM2.5", from, factor) }
+
+  okhla = book.monitors()[0]
+  expect pm25_at(okhla, "2026-09-30", 0) == 51
+  expect pm25_at(okhla, "2026-11-02", 0) == 76.5
+  expect pm25_at(okhla, "2026-12-01", 0) == 45.9
+}
+
 test "a repeat counts once, and a contradiction is refused" {
   var book = Logbook(delhi())
   day = date("2026-11-01")

@@ -57,6 +57,15 @@ test "a pollutant with no complete average says what that needs" {
     == "  PM2.5 (20 valid hours, 4 missing): not counted, needs 22 in a period of 24"
 }
 
+test "a pollutant with just enough hours in the day is told what its average needs" {
+  var station = monitor_with([hours_of(16, 5), hours_of(15, 5)])
+  for edit pollutant in station.rules.pollutants[..2] { pollutant.min_hours_per_average = 22 }
+  expect lines_for(station)[2..4] == [
+    "  PM2.5 (16 valid hours, 8 missing): not counted, needs 22 in a period of 24",
+    "  PM10 (15 valid hours, 9 missing): not counted, needs 16 in the day",
+  ]
+}
+
 test "a tally gives all three counts" {
   week = Period { first: date("2026-11-01"), last: date("2026-11-07") }
   expect tally_text(monitor_with([]), week, Tally { within: 1, over: 2, unknown: 4 })
