@@ -23,10 +23,10 @@ That prints [example/report.txt](example/report.txt), from made-up readings. Her
 
     Okhla, 2026-11-01 to 2026-11-03 (3 days): 1 within the limit of Satisfactory, 1 over it, 1 unknown
 
-You can give several files of readings. The report runs from the first reading's date to the last's,
-unless `--from` or `--to` gives another. `--tally-only` prints just the counts. The command exits
-with 1 for a mistake in a file, 2 for a wrong option or a file that can't be opened, and 3 if output
-was lost. A withheld band isn't an error.
+You can give several files of readings, and `--calibration` more than once. The report runs from the
+first reading's date to the last's, unless `--from` or `--to` gives another. `--tally-only` prints
+just the counts. The command exits with 1 for a mistake in a file, 2 for a wrong option or a file
+that can't be opened, and 3 if output was lost. A withheld band isn't an error.
 
 ## The files
 

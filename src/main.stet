@@ -12,12 +12,12 @@ import ./air/wording
 
 // Prints each monitor's daily air quality bulletins, and counts its days against the limit.
 data Options {
-  standard: cli.File,      // JSON with the index table and the rules
-  readings: ReadingFiles,  // CSV with the columns monitor, time, pollutant and value
-  calibration: cli.File?,  // CSV with the columns monitor, pollutant, from and factor
-  from: time.Date?,        // the first day, if not that of the first reading
-  to: time.Date?,          // the last day, if not that of the last reading
-  tally_only: Bool,        // print the counts without the bulletins
+  standard: cli.File,           // JSON with the index table and the rules
+  readings: ReadingFiles,       // CSV with the columns monitor, time, pollutant and value
+  calibration: List<cli.File>,  // CSV with the columns monitor, pollutant, from and factor
+  from: time.Date?,             // the first day, if not that of the first reading
+  to: time.Date?,               // the last day, if not that of the last reading
+  tally_only: Bool,             // print the counts without the bulletins
 }
 
 type ReadingFiles = List<cli.File> where it.size > 0
@@ -42,7 +42,7 @@ fn load(options: Options) -> Logbook {
     sheets.add_readings(edit book, text) catch e { fail Failure.bad_data("{file}: {e}") }
   }
 
-  if options.calibration is some(file) {
+  for file in options.calibration {
     text = read_text(file)
     sheets.add_calibrations(edit book, text) catch e { fail Failure.bad_data("{file}: {e}") }
   }

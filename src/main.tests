@@ -50,6 +50,14 @@ test "a day's hours may be split among files, in any order" with scenarios {
   })
 }
 
+test "every calibration file counts, and not just the last" with scenarios {
+  with_example(() => {
+    write_in_parts("factors", calibration_csv, 2)
+    expect run_command("rules hours --calibration factors0 --calibration factors1")
+      == CommandResult { stdout: report.utf8_lossy() }
+  })
+}
+
 test "files that contradict each other are refused" with scenarios {
   with_example(() => {
     write_file("first", "monitor,time,pollutant,value\nOkhla,2026-11-02 09:00,PM2.5,400\n")
