@@ -1,6 +1,7 @@
 // Compares the library, from CSV text to bulletins and tallies, with a slow and obvious model that
 // calls none of its code.
 import random
+import ./evidence { HourCounts }
 import ./logbook { Logbook }
 import ./monitor { Bulletin, Standing }
 import ./samples { date }
@@ -8,134 +9,206 @@ import ./scale { Band, Thousandths }
 import ./sheets
 import ./standard { Millionths, Pollutant, Standard }
 import ./tally { Period, Tally }
+import ./verdict { Shortfall }
 
 const day_count = 3
 const band_tops: List<Int> = [50, 100, 300]
 
-// One pollutant's rules and readings. Readings and breakpoints are whole numbers.
-data Sensor {
+// Readings and factors are in millionths.
+const one = 1_000_000
+const max_possible = 40 * one
+
+// What the standard says of one pollutant. Breakpoints are whole numbers.
+data Rule {
   breakpoints: List<Int>,
   span: Int,
   takes_highest: Bool,
   min_per_average: Int,
   min_per_day: Int,
+  min_possible: Int,
   stuck_hours: Int,
-  factor_tenths: Int,    // from the second day on
+}
+
+// One pollutant at one monitor.
+data Sensor {
+  factors: List<Int?>,   // by the day that each starts, from the day before the readings
   readings: List<Int?>,  // by hour
 }
 
-data World { sensors: List<Sensor>, min_pollutants: Int, needs_first: Bool, limit: Int }
+data World {
+  rules: List<Rule>,
+  min_pollutants: Int,
+  needs_first: Bool,
+  limit: Int,
+  monitors: List<List<Sensor>>,
+}
 
-// Concentrations are in thousandths, and a cut is a pollutant with what it falls from and to.
+// Concentrations are in thousandths. A cut is a pollutant, what it falls from and to, and whether
+// it's only a minimum.
 data Day {
+  hours: List<HourCounts>,
   averages: List<Int?>,
   worst: (Int, Int, Int)? = none,  // the pollutant, its band and its index
-  cuts: List<(Int, Int, Int)> = [],
+  shortfall: Shortfall? = none,
+  cuts: List<(Int, Int, Int, Bool)> = [],
   standing: Standing = :unknown,
 }
 
-fn random_sensor(edit rng: random.Rng) -> Sensor {
+fn random_rule(edit rng: random.Rng) -> Rule {
   span = [1, 3, 8, 24, 30][rng.below(5)]
-  gap_percent = [0, 10, 40, 90][rng.below(4)]
-  scale = 2 + rng.below(45)
-  var readings = List<Int?>(), value = 0
-  for _ in 0..day_count * 24 {
-    if rng.below(3) > 0 { value = rng.below(scale + 1) - 1 }
-    readings.push(if rng.below(100) < gap_percent { none } else { value })
-  }
-
   low = 1 + rng.below(15)
-  Sensor {
+  Rule {
     breakpoints: [low, low + 1 + rng.below(15), low + 16 + rng.below(5)],
     span,
     takes_highest: rng.below(2) == 0,
     min_per_average: 1 + rng.below(span),
     min_per_day: 1 + rng.below(18),
+    min_possible: [0, 0, one / 2][rng.below(3)],
     stuck_hours: 2 + rng.below(6),
-    factor_tenths: 5 + rng.below(10),
-    readings,
   }
+}
+
+// Whole readings often tie, or land on a breakpoint. The finest are sometimes a millionth apart,
+// which isn't stuck.
+fn random_sensor(edit rng: random.Rng) -> Sensor {
+  gap_percent = [0, 10, 40, 90][rng.below(4)]
+  scale = (2 + rng.below(45)) * one
+  step = [one, one, one / 10, 1][rng.below(4)]
+  var readings = List<Int?>(), value = 0
+  for _ in 0..day_count * 24 {
+    if rng.below(3) > 0 {
+      value = rng.below(scale / step + 1) * step - one
+    } else if step == 1 {
+      value += rng.below(2)
+    }
+
+    readings.push(if rng.below(100) < gap_percent { none } else { value })
+  }
+
+  factor_step = [one / 10, 1][rng.below(2)]
+  var factors = List<Int?>()
+  for _ in 0..day_count + 2 {
+    factor = one / 2 + rng.below(one / factor_step) * factor_step
+    factors.push(if rng.below(5) < 2 { factor } else { none })
+  }
+
+  Sensor { factors, readings }
 }
 
 fn random_world(seed: u64) -> World {
-  var rng = random.new(seed), sensors = List<Sensor>()
-  for _ in 0..3 { sensors.push(random_sensor(edit rng)) }
+  var rng = random.new(seed)
+  monitor_count = 1 + rng.below(3)
   World {
-    sensors,
+    rules: List.filled_by(3, _ => random_rule(edit rng)),
     min_pollutants: 1 + rng.below(3),
     needs_first: rng.below(2) == 0,
     limit: rng.below(3),
+    monitors: List.filled_by(monitor_count, _ => List.filled_by(3, _ => random_sensor(edit rng))),
   }
 }
 
-// Readings from 0 to 40 are possible.
-fn valid_value(sensor: Sensor, hour: Int) -> Int? {
-  value = try (try sensor.readings.get(hour))
-  if value < 0 or value > 40 { return none }
+type Outcome = valid(Int) | stuck | impossible | missing
+
+fn outcome(rule: Rule, sensor: Sensor, hour: Int) -> Outcome {
+  value = sensor.readings[hour] else return :missing
+  if value < rule.min_possible or value > max_possible { return :impossible }
 
   var repeats = 1
   for side in [sensor.readings[..hour].reversed(), copy sensor.readings[hour + 1..]] {
     for neighbor in side {
       other = neighbor else continue
-      if other == value { repeats += 1 } else if 0 <= other <= 40 { break }
+      if other == value {
+        repeats += 1
+      } else if rule.min_possible <= other <= max_possible {
+        break
+      }
     }
   }
 
-  if repeats >= sensor.stuck_hours { return none }
-  value * 100 * if hour < 24 { 10 } else { sensor.factor_tenths }
+  if repeats >= rule.stuck_hours { return :stuck }
+  factor = sensor.factors[..hour / 24 + 2].filter_map(each => each).last() else one
+  :valid((value * factor).ceil_div(one * 1000))
 }
 
-// Returns the day's average, and the least that it could be.
-fn day_figures(sensor: Sensor, day: Int) -> (Int?, Int) {
-  hours = List.filled_by(day * 24 + 24, hour => valid_value(sensor, hour))
+// `least` is the least that the day's average could be.
+data Figures { hours: HourCounts, average: Int?, least: Int }
+
+fn day_figures(rule: Rule, sensor: Sensor, day: Int) -> Figures {
+  outcomes = List.filled_by(day * 24 + 24, hour => outcome(rule, sensor, hour))
   var averages = List<Int>(), least = 0
   for end in day * 24 + 1..=day * 24 + 24 {
-    if not sensor.takes_highest and end % 24 != 0 { continue }
-    values = hours[..end].last_items(sensor.span).filter_map(value => value)
-    least = max(least, values.sum().ceil_div(sensor.span))
-    if values.size >= sensor.min_per_average { averages.push(values.sum().ceil_div(values.size)) }
+    if not rule.takes_highest and end % 24 != 0 { continue }
+    period = outcomes[..end].last_items(rule.span)
+    values = period.filter_map(each => if each is :valid(value) { value } else { none })
+    least = max(least, values.sum().ceil_div(rule.span))
+    if values.size >= rule.min_per_average { averages.push(values.sum().ceil_div(values.size)) }
   }
 
-  is_thin = hours.last_items(24).count(value => value is not none) < sensor.min_per_day
-  (if is_thin { none } else { averages.max() }, least)
+  today = outcomes.last_items(24)
+  hours = HourCounts {
+    valid: today.count(each => each is :valid(_)),
+    stuck: today.count(each => each is :stuck),
+    impossible: today.count(each => each is :impossible),
+    missing: today.count(each => each is :missing),
+  }
+
+  Figures {
+    hours,
+    average: if hours.valid < rule.min_per_day { none } else { averages.max() },
+    least,
+  }
 }
 
-fn band(sensor: Sensor, value: Int) -> Int {
-  sensor.breakpoints[..2].count(top => value > top * 1000)
-}
+fn band(rule: Rule, value: Int) -> Int { rule.breakpoints[..2].count(top => value > top * 1000) }
 
 // Counts up to the first whole index that's on or above the table's line.
-fn index(sensor: Sensor, value: Int) -> Int {
-  points = [(0, 0)] + List.filled_by(3, i => (sensor.breakpoints[i] * 1000, band_tops[i]))
-  ((x0, y0), (x1, y1)) = (points[band(sensor, value)], points[band(sensor, value) + 1])
+fn index(rule: Rule, value: Int) -> Int {
+  points = [(0, 0)] + List.filled_by(3, i => (rule.breakpoints[i] * 1000, band_tops[i]))
+  ((x0, y0), (x1, y1)) = (points[band(rule, value)], points[band(rule, value) + 1])
   var y = y0
   while (y - y0) * (x1 - x0) < (value - x0) * (y1 - y0) { y += 1 }
   y
 }
 
-fn expected_day(world: World, day: Int) -> Day {
-  figures = world.sensors.map(sensor => day_figures(sensor, day))
-  averages = figures.map(pair => pair.0)
+// Gives the pollutant with the highest index, with its band and that index.
+fn highest(rules: [Rule], values: [Int?]) -> (Int, Int, Int) {
   var ranked = List<(Int, Int, Int)>()
-  for i, sensor in world.sensors {
-    if averages[i] is some(value) { ranked.push((i, band(sensor, value), index(sensor, value))) }
+  for i, rule in rules {
+    if values[i] is some(value) { ranked.push((i, band(rule, value), index(rule, value))) }
   }
 
-  if ranked.size < world.min_pollutants or (world.needs_first and averages[0] is none) {
-    return Day { averages }
+  ranked.sorted_by(rating => -rating.2)[0]
+}
+
+fn expected_day(world: World, sensors: [Sensor], day: Int) -> Day {
+  figures = List.filled_by(3, i => day_figures(world.rules[i], sensors[i], day))
+  (hours, averages) = (figures.map(each => each.hours), figures.map(each => each.average))
+  counted = averages.count(average => average is not none)
+  if counted < world.min_pollutants {
+    return Day { hours, averages, shortfall: :too_few_pollutants(counted) }
   }
 
-  worst = ranked.sorted_by(rating => -rating.2)[0]
-  var cuts = List<(Int, Int, Int)>()
-  for i, sensor in world.sensors {
-    known = max(figures[i].1, averages[i] else 0)
-    if band(sensor, known) > worst.1 { return Day { averages } }
-    if band(sensor, known) == worst.1 and worst.1 > 0 {
-      cuts.push((i, known, sensor.breakpoints[worst.1 - 1] * 1000))
+  if world.needs_first and averages[0] is none {
+    return Day { hours, averages, shortfall: :no_required_pollutant }
+  }
+
+  worst = highest(world.rules, averages)
+  (culprit, proven_band, _) = highest(world.rules, figures.map(each => some(each.least)))
+  if proven_band > worst.1 {
+    return Day { hours, averages, shortfall: :worse_than_counted(culprit, proven_band) }
+  }
+
+  var cuts = List<(Int, Int, Int, Bool)>()
+  for i, rule in world.rules {
+    is_minimum = figures[i].least > (averages[i] else 0)
+    known = max(figures[i].least, averages[i] else 0)
+    if band(rule, known) == worst.1 and worst.1 > 0 {
+      cuts.push((i, known, rule.breakpoints[worst.1 - 1] * 1000, is_minimum))
     }
   }
 
-  Day { averages, worst, cuts, standing: if worst.1 > world.limit { :over } else { :within } }
+  standing: Standing = if worst.1 > world.limit { :over } else { :within }
+  Day { hours, averages, worst, cuts, standing }
 }
 
 fn standard_for(world: World) -> Standard {
@@ -145,60 +218,92 @@ fn standard_for(world: World) -> Standard {
     min_pollutants: world.min_pollutants,
     needs_one_of: if world.needs_first { ["p0"] } else { [] },
     pollutants: List.filled_by(3, i => {
-      sensor = world.sensors[i]
+      rule = world.rules[i]
       Pollutant {
         name: "p{i}",
         unit: "ppb",
-        breakpoints: sensor.breakpoints.map(top => scale.Concentration(Thousandths(top))),
-        average_hours: sensor.span,
-        daily: if sensor.takes_highest { :highest } else { :closing },
-        min_hours_per_average: sensor.min_per_average,
-        min_hours_per_day: sensor.min_per_day,
+        breakpoints: rule.breakpoints.map(top => scale.Concentration(Thousandths(top))),
+        average_hours: rule.span,
+        daily: if rule.takes_highest { :highest } else { :closing },
+        min_hours_per_average: rule.min_per_average,
+        min_hours_per_day: rule.min_per_day,
+        min_possible: standard.Level(Millionths.units(rule.min_possible)),
         max_possible: 40,
-        stuck_hours: sensor.stuck_hours,
+        stuck_hours: rule.stuck_hours,
       }
     }),
   }
 }
 
-// The rows are shuffled, and a missing hour is either blank or left out.
+fn decimal(millionths: Int) -> Text {
+  sign = if millionths < 0 { "-" } else { "" }
+  "{sign}{millionths.abs() / one}.{(millionths.abs() % one).zero_pad(6)}"
+}
+
+// Shuffles the rows, and cuts them into two sheets that have a few in common.
+fn two_sheets(edit rng: random.Rng, header: Str, take rows: List<Text>) -> List<Text> {
+  rng.shuffle(edit rows)
+  cut = rng.below(rows.size + 1)
+  ["{header}\n{rows[..cut].join("\n")}", "{header}\n{rows[max(cut - 3, 0)..].join("\n")}"]
+}
+
+// Readings and factors arrive in turns, and a missing hour is either blank or left out.
 fn logbook_for(world: World, seed: u64) -> Logbook {
-  var rng = random.new(seed), rows = List<Text>(), factors = "monitor,pollutant,from,factor\n"
-  for i, sensor in world.sensors {
-    factors += "m,p{i},2026-11-02,{sensor.factor_tenths}e-1\n"
-    for hour, reading in sensor.readings {
-      row = "m,2026-11-0{hour / 24 + 1} {(hour % 24).zero_pad(2)}:00,p{i},"
-      if reading is some(value) {
-        rows.push("{row}{value}")
-      } else if hour % 2 == 0 {
-        rows.push(row)
+  var rng = random.new(seed), rows = List<Text>(), factor_rows = List<Text>()
+  for m, sensors in world.monitors {
+    for p, sensor in sensors {
+      for day, factor in sensor.factors {
+        from = if day == 0 { "2026-10-31" } else { "2026-11-0{day}" }
+        if factor is some(value) { factor_rows.push("m{m},p{p},{from},{value}e-6") }
+      }
+
+      for hour, reading in sensor.readings {
+        row = "m{m},2026-11-0{hour / 24 + 1} {(hour % 24).zero_pad(2)}:00,p{p},"
+        if reading is some(value) {
+          rows.push(row + decimal(value))
+        } else if hour % 2 == 0 {
+          rows.push(row)
+        }
       }
     }
   }
 
-  rng.shuffle(edit rows)
+  readings = two_sheets(edit rng, "monitor,time,pollutant,value", rows)
+  factors = two_sheets(edit rng, "monitor,pollutant,from,factor", factor_rows)
   var book = Logbook(standard_for(world))
-  sheets.add_readings(edit book, "monitor,time,pollutant,value\n{rows.join("\n")}")
-  sheets.add_calibrations(edit book, factors)
+  for i in 0..2 {
+    sheets.add_readings(edit book, readings[i])
+    sheets.add_calibrations(edit book, factors[i])
+  }
+
   book
 }
 
 fn actual_day(day: Bulletin) -> Day {
   Day {
+    hours: day.evidence.map(found => found.hours),
     averages: day.evidence.map(found => found.average?.units),
     worst: if day.verdict is :published(top) { (top.pollutant, top.band, top.index) } else { none },
-    cuts: day.reductions.map(cut => (Int(cut.pollutant), cut.from.units, cut.to.units)),
+    shortfall: if day.verdict is :withheld(shortfall) { shortfall } else { none },
+    cuts: day.reductions.map(
+      cut => (Int(cut.pollutant), cut.from.units, cut.to.units, cut.is_lower_bound)
+    ),
     standing: day.standing,
   }
 }
 
-test "bulletins and tallies match the model" {
+// Checks each of one world's monitors, and returns their days.
+fn check_world(seed: u64) -> List<Day> {
   period = Period { first: date("2026-11-01"), last: date("2026-11-03") }
-  var seen = List<Standing>()
-  for seed in 0..500 {
-    world = random_world(u64(seed))
-    station = logbook_for(world, u64(seed)).monitors()[0]
-    days = List.filled_by(day_count, day => expected_day(world, day))
+  world = random_world(seed)
+  book = logbook_for(world, seed)
+  stations = book.monitors()
+  expect book.period == period
+  expect stations.map(each => each.name) == List.filled_by(world.monitors.size, m => "m{m}")
+
+  var seen = List<Day>()
+  for m, station in stations {
+    days = List.filled_by(day_count, day => expected_day(world, world.monitors[m], day))
     expect (seed, period.dates().map(day => actual_day(station.bulletin(day)))) == (seed, days)
     expect Tally.of_period(station, period) == Tally {
       within: days.count(day => day.standing == :within),
@@ -206,9 +311,24 @@ test "bulletins and tallies match the model" {
       unknown: days.count(day => day.standing == :unknown),
     }
 
-    seen.extend(days.map(day => day.standing))
+    seen.extend(days)
   }
 
-  // The worlds are varied enough to mean something.
-  for standing in Standing.all { expect seen.count(each => each == standing) >= 100 }
+  seen
 }
+
+test "bulletins and tallies match the model" {
+  set_time_limit(120s)
+  var seen = List<Day>()
+  for seed in 0..500 { seen.append(check_world(u64(seed))) }
+
+  // The worlds are varied enough to mean something.
+  for standing in Standing.all { expect seen.count(day => day.standing == standing) >= 100 }
+  expect seen.count(day => day.shortfall is some(:too_few_pollutants(_))) >= 50
+  expect seen.count(day => day.shortfall is some(:no_required_pollutant)) >= 50
+  expect seen.count(day => day.shortfall is some(:worse_than_counted(_, _))) >= 50
+  expect seen.count(day => day.cuts.any(cut => cut.3)) >= 50
+}
+
+// `stet test --for` gives this one new worlds.
+test "any world matches the model" (seed: u64) { _ = check_world(seed) }
