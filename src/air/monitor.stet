@@ -1,7 +1,7 @@
 // A monitor's bulletin for each day.
 import time
 import ./evidence { Evidence, has_enough_hours }
-import ./reductions { Reduction, is_clean_enough, is_exact }
+import ./reductions { Reduction, is_clean_enough, is_exact, lists_each_once }
 import ./series { Series }
 import ./standard { Standard }
 import ./verdict { Verdict }
@@ -73,6 +73,8 @@ pub fn Monitor.bulletin(self, date: time.Date) -> Bulletin {
   } else {
     result.reductions.is_empty()
   }
+
+  claim lists_each_once(result.reductions)
 
   found = @weigh(date)
   judged = verdict.judge(@rules, found)

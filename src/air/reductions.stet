@@ -33,11 +33,23 @@ pub spec fn is_clean_enough(
     and if evidence.average is some(average) { band_of(breakpoints, average) <= band }
 }
 
-// A cut starts from the highest figure that's known, and ends at the top of the target band.
+// A cut starts from the highest figure that's known, and ends at the top of the target band. It's
+// only a minimum if the pollutant has no average, or its incomplete hours prove a higher figure.
 pub spec fn is_exact(rules: Standard, evidence: [Evidence], target: Size, cut: Reduction) -> Bool {
   cut.pollutant < min(evidence.size, rules.pollutants.size)
     and cut.from == max(evidence[cut.pollutant].at_least, evidence[cut.pollutant].average else 0)
     and rules.pollutants[cut.pollutant].breakpoints.get(target) == cut.to
+    and cut.is_lower_bound == match evidence[cut.pollutant].average {
+      some(average) => evidence[cut.pollutant].at_least > average
+      none => true
+    }
+}
+
+// The cuts follow the standard's order of pollutants, so none is listed twice.
+pub spec fn lists_each_once(cuts: [Reduction]) -> Bool {
+  every later in 0..cuts.size {
+    every earlier in 0..later { cuts[earlier].pollutant < cuts[later].pollutant }
+  }
 }
 
 // Lists every pollutant that's above the `target` band. Cutting only the worst would often leave
@@ -46,8 +58,15 @@ pub fn to_reach(rules: Standard, evidence: [Evidence], target: Size) -> List<Red
   require evidence.size == rules.pollutants.size, target < rules.bands.size - 1
 
   claim every cut in result { is_exact(rules, evidence, target, cut) }
+  claim lists_each_once(result)
+
+  // Every pollutant that's above the target is listed, and no other is.
   claim every i in 0..evidence.size {
     is_clean_enough(rules, i, evidence[i], target) or any cut in result { cut.pollutant == i }
+  }
+
+  claim every cut in result {
+    not is_clean_enough(rules, cut.pollutant, evidence[cut.pollutant], target)
   }
 
   var cuts = List<Reduction>()
