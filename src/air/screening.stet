@@ -1,4 +1,6 @@
 // Finds the readings that can't be trusted.
+part screening_proofs
+
 import ./standard { Level, Millionths, Pollutant }
 
 // An hour on the local clock, counted from the start of 1970.
@@ -8,6 +10,38 @@ pub type Hour = Int
 pub type Reading = measured(Millionths) | off_scale
 
 pub type Screened = trusted(Level) | stuck | impossible
+
+pub spec fn is_possible(pollutant: Pollutant, reading: Reading) -> Bool {
+  reading is :measured(value) and pollutant.min_possible <= value <= pollutant.max_possible
+}
+
+// Whether every possible reading from `hour` to `other`, in either direction, equals that of
+// `hour`.
+pub spec fn is_unchanged(
+  pollutant: Pollutant,
+  readings: Map<Hour, Reading>,
+  hour: Hour,
+  other: Hour,
+) -> Bool {
+  every between, reading in readings {
+    if min(hour, other) <= between <= max(hour, other) and is_possible(pollutant, reading) {
+      readings.get(hour) == reading
+    }
+  }
+}
+
+// The number of possible readings that repeat this hour's with no change in between, itself
+// included.
+pub spec fn run_length(pollutant: Pollutant, readings: Map<Hour, Reading>, hour: Hour) -> Int {
+  readings.entry_list().count(
+    other => is_possible(pollutant, other.value)
+      and is_unchanged(pollutant, readings, hour, other.key)
+  )
+}
+
+pub spec fn is_stuck(pollutant: Pollutant, readings: Map<Hour, Reading>, hour: Hour) -> Bool {
+  run_length(pollutant, readings, hour) >= pollutant.stuck_hours
+}
 
 fn possible_level(pollutant: Pollutant, reading: Reading) -> Level? {
   :measured(value) = reading else return none
@@ -54,12 +88,58 @@ fn mark_stuck(levels: [Level], stuck_hours: Int) -> List<Bool> {
   marks
 }
 
-// A missing or impossible hour doesn't end a run, since a dropped connection doesn't free a sensor.
-fn find_stuck(pollutant: Pollutant, readings: Map<Hour, Reading>) -> Set<Hour> {
+fn possible_in_order(pollutant: Pollutant, readings: Map<Hour, Reading>) -> List<(Hour, Level)> {
+  claim is_timeline(pollutant, readings, result)
+  claim every hour: Hour {
+    run_length(pollutant, readings, hour)
+      == result.count(other => is_unchanged(pollutant, readings, hour, other.0))
+  }
+
   var possible =
     readings.filter_map((hour, reading) => (hour, try possible_level(pollutant, reading)))
+  spec unsorted = possible
+  prove unsorted.all_distinct(each => each.0)
+  prove every hour: Hour {
+    run_length(pollutant, readings, hour)
+      == unsorted.count(other => is_unchanged(pollutant, readings, hour, other.0))
+  }
+
   possible.sort_by_int(((hour, _)) => hour)
-  marks = mark_stuck(possible.map(((_, level)) => level), pollutant.stuck_hours)
+  prove possible.all_distinct(each => each.0) by {
+    permutation_distinct(possible, unsorted, each => each.0)
+  }
+
+  prove every hour: Hour {
+    possible.count(other => is_unchanged(pollutant, readings, hour, other.0))
+      == unsorted.count(other => is_unchanged(pollutant, readings, hour, other.0))
+  } by {
+    permutation_filter(
+      possible,
+      unsorted,
+      other => is_unchanged(pollutant, readings, hour, other.0),
+    )
+  }
+
+  possible
+}
+
+// A missing or impossible hour doesn't end a run, since a dropped connection doesn't free a sensor.
+fn find_stuck(pollutant: Pollutant, readings: Map<Hour, Reading>) -> Set<Hour> {
+  claim every hour, reading in readings {
+    if is_possible(pollutant, reading) { result.has(hour) == is_stuck(pollutant, readings, hour) }
+  }
+
+  possible = possible_in_order(pollutant, readings)
+  levels = possible.map(((_, level)) => level)
+  marks = mark_stuck(levels, pollutant.stuck_hours)
+  prove every i in 0..possible.size {
+    marks[i] == is_stuck(pollutant, readings, possible[i].0)
+  } by {
+    spec start = run_start(levels, i)
+    spec end = run_end(levels, i)
+    prove is_run(levels, start, end)
+    run_is_counted(pollutant, readings, possible, levels, start, end, i)
+  }
 
   var stuck = Set<Hour>()
   for i, (hour, _) in possible {
@@ -69,18 +149,17 @@ fn find_stuck(pollutant: Pollutant, readings: Map<Hour, Reading>) -> Set<Hour> {
   stuck
 }
 
-pub spec fn is_possible(pollutant: Pollutant, reading: Reading) -> Bool {
-  reading is :measured(value) and pollutant.min_possible <= value <= pollutant.max_possible
-}
-
 pub fn screen(pollutant: Pollutant, readings: Map<Hour, Reading>) -> Map<Hour, Screened> {
   // No hour is filled in or lost.
   claim every hour: Hour { result.has(hour) == readings.has(hour) }
+
+  // A reading is discarded exactly if it's impossible or stuck.
   claim every hour, screened in result {
     match screened {
-      :trusted(level) =>
-        readings[hour] == :measured(level) and is_possible(pollutant, readings[hour])
-      :stuck => is_possible(pollutant, readings[hour])
+      :trusted(level) => readings[hour] == :measured(level)
+        and is_possible(pollutant, readings[hour])
+        and not is_stuck(pollutant, readings, hour)
+      :stuck => is_possible(pollutant, readings[hour]) and is_stuck(pollutant, readings, hour)
       :impossible => not is_possible(pollutant, readings[hour])
     }
   }
@@ -96,4 +175,37 @@ pub fn screen(pollutant: Pollutant, readings: Map<Hour, Reading>) -> Map<Hour, S
   }
 
   hours
+}
+
+// A frozen sensor is never believed, whatever comes before or after.
+pub proof fn frozen_hours_are_stuck(
+  pollutant: Pollutant,
+  readings: Map<Hour, Reading>,
+  first: Hour,
+  last: Hour,
+  value: Reading,
+) {
+  require is_possible(pollutant, value), last - first + 1 >= pollutant.stuck_hours
+  require every hour in first..last + 1 { readings.get(hour) == value }
+
+  claim every hour in first..last + 1 { is_stuck(pollutant, readings, hour) } by {
+    hours_are_counted(readings, first, last + 1)
+    prove every other in readings.entry_list() {
+      if first <= other.key <= last {
+        is_possible(pollutant, other.value) and is_unchanged(pollutant, readings, hour, other.key)
+      }
+    }
+  }
+}
+
+// A reading is never called stuck, however high it is, unless it came `stuck_hours` times.
+pub proof fn rare_readings_are_kept(
+  pollutant: Pollutant,
+  readings: Map<Hour, Reading>,
+  hour: Hour,
+) {
+  require readings.entry_list().count(other => readings.get(hour) == other.value)
+    < pollutant.stuck_hours
+
+  claim not is_stuck(pollutant, readings, hour)
 }

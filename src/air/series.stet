@@ -1,6 +1,6 @@
 // One pollutant's hours at one monitor, screened and calibrated.
 import ./scale { Concentration, Thousandths }
-import ./screening { Hour, Reading }
+import ./screening { Hour, Reading, is_possible, is_stuck }
 import ./standard { Level, Millionths, Pollutant }
 
 pub type Factor = Millionths where 0 < it <= 1000
@@ -13,16 +13,27 @@ pub type Status = valid(Concentration) | stuck | impossible
 // An hour with no entry is missing.
 pub data Series { hours: Map<Hour, Status> }
 
-fn factor_at(calibrations: [Calibration], hour: Hour) -> Factor {
-  claim if calibrations.all(each => each.from > hour) {
-    result == 1
+// The factor in force is the latest that has started, or else 1.
+pub spec fn is_in_force(calibrations: [Calibration], hour: Hour, factor: Factor) -> Bool {
+  if calibrations.all(each => each.from > hour) {
+    factor == 1
   } else {
     any latest in calibrations {
-      result == latest.factor
+      factor == latest.factor
         and latest.from <= hour
         and every other in calibrations { other.from > hour or other.from <= latest.from }
     }
   }
+}
+
+// Whether the concentration is the level times the factor, rounded up to a thousandth.
+pub spec fn is_product(level: Millionths, factor: Factor, concentration: Concentration) -> Bool {
+  exact = level.units * factor.units
+  (concentration.units - 1) * 1_000_000_000 < exact <= concentration.units * 1_000_000_000
+}
+
+fn factor_at(calibrations: [Calibration], hour: Hour) -> Factor {
+  claim is_in_force(calibrations, hour, result)
 
   latest = calibrations.filter(each => each.from <= hour).max_by(each => each.from) else return 1
   latest.factor
@@ -30,12 +41,32 @@ fn factor_at(calibrations: [Calibration], hour: Hour) -> Factor {
 
 // Rounds up, so that rounding never makes the air look cleaner.
 fn calibrate(level: Level, factor: Factor) -> Concentration {
-  spec exact = level.units * factor.units
-  claim (result.units - 1) * 1_000_000_000 < exact <= result.units * 1_000_000_000
+  claim is_product(level, factor, result)
 
   Thousandths.units(
     level.units.mul_div(factor.units, 1_000_000_000, :ceiling) else panic("both have a range")
   )
+}
+
+// Whether each hour has what its own reading and the factor then in force give, and nothing else.
+pub spec fn Series.comes_from(
+  self,
+  pollutant: Pollutant,
+  readings: Map<Hour, Reading>,
+  calibrations: [Calibration],
+) -> Bool {
+  (every hour: Hour { @hours.has(hour) == readings.has(hour) }) and every hour, status in @hours {
+    readings.get(hour) is some(reading) and match status {
+      :valid(concentration) => is_possible(pollutant, reading)
+        and not is_stuck(pollutant, readings, hour)
+        and reading is :measured(level)
+        and any factor: Factor {
+          is_in_force(calibrations, hour, factor) and is_product(level, factor, concentration)
+        }
+      :stuck => is_possible(pollutant, reading) and is_stuck(pollutant, readings, hour)
+      :impossible => not is_possible(pollutant, reading)
+    }
+  }
 }
 
 // Screening comes first, since the limits and the repeats describe what the sensor itself reports.
@@ -44,11 +75,13 @@ pub fn Series.new(
   readings: Map<Hour, Reading>,
   calibrations: [Calibration],
 ) -> Series {
+  claim result.comes_from(pollutant, readings, calibrations)
+
   // A valid hour always comes from a possible reading for that very hour.
   claim every hour, status in result.hours {
     if status is :valid(concentration) {
       readings.has(hour)
-        and screening.is_possible(pollutant, readings[hour])
+        and is_possible(pollutant, readings[hour])
         and readings[hour] is :measured(level)
         and concentration == calibrate(level, factor_at(calibrations, hour))
     }
