@@ -19,13 +19,33 @@ pub table Refusal     | message: Str {
 // One pollutant at one monitor.
 data Channel { readings: Map<Hour, Reading> = Map(), calibrations: List<Calibration> = [] }
 
+// No two factors start together, so only one can be in force.
+spec fn Channel.is_unambiguous(self) -> Bool { @calibrations.all_distinct(each => each.from) }
+
 pub type Logbook {
   rules: Standard,
   channels: Map<Name, List<Channel>> = Map(),  // by monitor, and then by pollutant
   pub readonly period: Period? = none,         // from the first date of a reading to the last
 }
+  claim every _, channels in @channels { channels.size == @rules.pollutants.size }
+  claim every _, channels in @channels {
+    every channel in channels { channel.is_unambiguous() }
+  }
 
-pub fn Logbook.new(take rules: Standard) -> Logbook { Logbook { rules } }
+pub spec fn Logbook.has_monitor(self, name: Name) -> Bool { @channels.has(name) }
+
+// All that has been added for one pollutant at one monitor.
+spec fn Logbook.filed(self, name: Name, pollutant: Int) -> Channel {
+  channels = @channels.get(name) else return Channel {}
+  channels.get(pollutant) else Channel {}
+}
+
+pub fn Logbook.new(take rules: Standard) -> Logbook {
+  claim identical(result.rules, old rules) and result.period is none
+  claim every name: Name { not result.has_monitor(name) }
+
+  Logbook { rules }
+}
 
 fn Logbook.channel(edit self, monitor_name: Name, pollutant: Size) -> edit Channel {
   count = @rules.pollutants.size
@@ -42,6 +62,48 @@ pub fn Logbook.add_reading(
   hour_of_day: time.Hour,
   reading: Reading?,
 ) {
+  spec found = (old self).rules.find_pollutant(pollutant)
+  spec hour = first_hour(date) + hour_of_day
+  claim fails == match found {
+    none => true
+    some(p) => reading is some(given)
+      and (old self).filed(monitor_name, p).readings.get(hour) is some(earlier)
+      and earlier != given
+  }
+
+  claim if fails { identical(self, old self) }
+  claim identical(@rules, old @rules)
+  claim if succeeds {
+    every name: Name {
+      @has_monitor(name) == (name == monitor_name or (old self).has_monitor(name))
+    }
+  }
+
+  // The reading is filed under its own monitor, pollutant and hour, and nothing else changes.
+  claim if succeeds {
+    every name: Name, p: Size, at: Hour {
+      @filed(name, p).readings.get(at)
+        == if name == monitor_name and found == p and at == hour and reading is not none {
+          reading
+        } else {
+          (old self).filed(name, p).readings.get(at)
+        }
+    }
+  }
+
+  claim every name: Name, p: Size {
+    @filed(name, p).calibrations == (old self).filed(name, p).calibrations
+  }
+
+  // The period grows just enough to take in the date.
+  claim if succeeds {
+    @period is some(grown) and match old @period {
+      some(earlier) =>
+        grown.first == min(earlier.first, date) and grown.last == max(earlier.last, date)
+      none => grown.first == date and grown.last == date
+    }
+  }
+
   position = @rules.find_pollutant(pollutant) else fail Refusal.unknown_pollutant
   edit channel = @channel(monitor_name, position)
   if reading is some(reported) {
@@ -61,6 +123,36 @@ pub fn Logbook.add_calibration(
   from: time.Date,
   factor: Factor,
 ) {
+  spec found = (old self).rules.find_pollutant(pollutant)
+  spec added = Calibration { from: first_hour(from), factor }
+  claim fails == match found {
+    none => true
+    some(p) => any earlier in (old self).filed(monitor_name, p).calibrations {
+      earlier.from == added.from and earlier.factor != factor
+    }
+  }
+
+  claim if fails { identical(self, old self) }
+  claim identical(@rules, old @rules) and @period == old @period
+  claim if succeeds {
+    every name: Name {
+      @has_monitor(name) == (name == monitor_name or (old self).has_monitor(name))
+    }
+  }
+
+  // The factor is filed under its own monitor and pollutant, and every earlier one is kept.
+  claim if succeeds {
+    every name: Name, p: Size, each: Calibration {
+      @filed(name, p).calibrations.has(each)
+        == ((old self).filed(name, p).calibrations.has(each)
+          or (name == monitor_name and found == p and each == added))
+    }
+  }
+
+  claim every name: Name, p: Size {
+    identical(@filed(name, p).readings, (old self).filed(name, p).readings)
+  }
+
   position = @rules.find_pollutant(pollutant) else fail Refusal.unknown_pollutant
   edit channel = @channel(monitor_name, position)
   start = first_hour(from)
@@ -71,14 +163,36 @@ pub fn Logbook.add_calibration(
   channel.calibrations.push_unique(Calibration { from: start, factor })
 }
 
+// Whether the monitor's series hold just the readings and factors that were added under its name.
+spec fn Logbook.gives(self, name: Name, station: Monitor) -> Bool {
+  station.name == name
+    and identical(station.rules, @rules)
+    and every p, pollutant in @rules.pollutants {
+      station.series[p].comes_from(
+        pollutant,
+        @filed(name, p).readings,
+        @filed(name, p).calibrations,
+      )
+    }
+}
+
+fn Logbook.monitor(self, name: Name) -> Monitor {
+  require @channels.has(name)
+
+  claim @gives(name, result)
+
+  var all = List<Series>()
+  for i, channel in @channels[name] {
+    all.push(Series(@rules.pollutants[i], channel.readings, channel.calibrations))
+  }
+
+  Monitor { name, rules: @rules, series: all }
+}
+
 // Every monitor that has a reading or a factor, by name, with its readings screened and calibrated.
 pub fn Logbook.monitors(self) -> List<Monitor> {
-  @channels.keys().sorted().map(name => {
-    var all = List<Series>()
-    for i, channel in @channels[name] {
-      all.push(Series(@rules.pollutants[i], channel.readings, channel.calibrations))
-    }
+  spec names = @channels.keys().sorted()
+  claim result.size == names.size and every i, name in names { @gives(name, result[i]) }
 
-    Monitor { name, rules: @rules, series: all }
-  })
+  @channels.keys().sorted().map(name => @monitor(name))
 }

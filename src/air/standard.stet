@@ -55,6 +55,11 @@ fn are_distinct(names: [Name]) -> Bool { Set.of(names).size == names.size }
 pub fn Standard.parse(source: [u8]) -> Standard { json.decode_strict<Standard>(source) }
 
 pub fn Standard.find_pollutant(self, name: Str) -> Size? {
+  claim match result {
+    some(position) => position < @pollutants.size and @pollutants[position].name == name
+    none => every pollutant in @pollutants { pollutant.name != name }
+  }
+
   @pollutants.find_where(pollutant => pollutant.name == name)
 }
 
