@@ -4,6 +4,10 @@ import ./screening { Hour }
 import ./series { Series }
 import ./standard { Pollutant, Span }
 
+// An hour that a period can end with. It leaves out only the very ends of an Int, which no date is
+// near.
+pub type EndHour = Hour where Int.min_value() + 8784 <= it < Int.max_value()
+
 pub spec fn valid_value(series: Series, hour: Int) -> Concentration? {
   if series.hours.get(hour) is some(:valid(concentration)) { concentration } else { none }
 }
@@ -20,7 +24,7 @@ pub spec fn total_in(series: Series, last: Hour, span: Int) -> Int {
 
 data Window { total: Thousandths, valid_hours: Int }
 
-fn window(series: Series, last: Hour, span: Span) -> Window {
+fn window(series: Series, last: EndHour, span: Span) -> Window {
   claim result.valid_hours == valid_hours_in(series, last, span)
   claim result.total.units == total_in(series, last, span)
   claim 0 <= result.valid_hours <= span
@@ -38,7 +42,10 @@ fn window(series: Series, last: Hour, span: Span) -> Window {
 
 // The average of the period that ends with the hour `last`, or none if it has too few valid hours.
 // It's rounded up to a thousandth, which never moves it across a breakpoint.
-pub fn rolling_average(pollutant: Pollutant, series: Series, last: Hour) -> Concentration? {
+pub fn rolling_average(pollutant: Pollutant, series: Series, last: EndHour) -> Concentration? {
+  claim never panics
+  claim terminates
+
   spec count = valid_hours_in(series, last, pollutant.average_hours)
   spec total = total_in(series, last, pollutant.average_hours)
   claim (result is not none) == (count >= pollutant.min_hours_per_average)
@@ -51,7 +58,10 @@ pub fn rolling_average(pollutant: Pollutant, series: Series, last: Hour) -> Conc
 
 // The least that the period's true average could be, whatever the other hours held. It's a reason
 // to distrust a cleaner figure, and is never a figure to publish a band from.
-pub fn lower_bound(pollutant: Pollutant, series: Series, last: Hour) -> Concentration {
+pub fn lower_bound(pollutant: Pollutant, series: Series, last: EndHour) -> Concentration {
+  claim never panics
+  claim terminates
+
   spec span = pollutant.average_hours
   claim (result.units - 1) * span < total_in(series, last, span) <= result.units * span
 
@@ -62,7 +72,7 @@ pub fn lower_bound(pollutant: Pollutant, series: Series, last: Hour) -> Concentr
 pub proof fn gaps_never_dilute(
   pollutant: Pollutant,
   series: Series,
-  last: Hour,
+  last: EndHour,
   lowest: Concentration,
 ) {
   require every hour in last - pollutant.average_hours + 1..last + 1 {

@@ -1,6 +1,6 @@
 // What one pollutant's readings say about one day.
 import time
-import ./averages { lower_bound, rolling_average, total_in, valid_hours_in }
+import ./averages { EndHour, lower_bound, rolling_average, total_in, valid_hours_in }
 import ./scale { Concentration }
 import ./screening { Hour }
 import ./series { Series }
@@ -62,7 +62,12 @@ fn first_end(pollutant: Pollutant, date: time.Date) -> Hour {
   }
 }
 
-fn highest_average(pollutant: Pollutant, series: Series, from: Hour, to: Hour) -> Concentration? {
+fn highest_average(
+  pollutant: Pollutant,
+  series: Series,
+  from: EndHour,
+  to: EndHour,
+) -> Concentration? {
   claim every last in from..to {
     if rolling_average(pollutant, series, last) is some(mean) {
       result is some(top) and mean <= top
@@ -84,8 +89,8 @@ fn highest_average(pollutant: Pollutant, series: Series, from: Hour, to: Hour) -
 fn highest_lower_bound(
   pollutant: Pollutant,
   series: Series,
-  from: Hour,
-  to: Hour,
+  from: EndHour,
+  to: EndHour,
 ) -> Concentration {
   claim every last in from..to {
     total_in(series, last, pollutant.average_hours) <= result.units * pollutant.average_hours
@@ -101,6 +106,9 @@ fn highest_lower_bound(
 }
 
 pub fn Evidence.new(pollutant: Pollutant, series: Series, date: time.Date) -> Evidence {
+  claim never panics
+  claim terminates
+
   claim (result.average is not none) == has_enough_hours(pollutant, series, date)
 
   // The day's figure is the highest of the averages that can stand for it.

@@ -62,6 +62,9 @@ pub fn Logbook.add_reading(
   hour_of_day: time.Hour,
   reading: Reading?,
 ) {
+  claim never panics
+  claim terminates
+
   spec found = (old self).rules.find_pollutant(pollutant)
   spec hour = first_hour(date) + hour_of_day
   claim fails == match found {
@@ -123,6 +126,9 @@ pub fn Logbook.add_calibration(
   from: time.Date,
   factor: Factor,
 ) {
+  claim never panics
+  claim terminates
+
   spec found = (old self).rules.find_pollutant(pollutant)
   spec added = Calibration { from: first_hour(from), factor }
   claim fails == match found {
@@ -191,6 +197,9 @@ fn Logbook.monitor(self, name: Name) -> Monitor {
 
 // Every monitor that has a reading or a factor, by name, with its readings screened and calibrated.
 pub fn Logbook.monitors(self) -> List<Monitor> {
+  claim never panics
+  claim terminates
+
   spec names = @channels.keys().sorted()
   claim result.size == names.size and every i, name in names { @gives(name, result[i]) }
 

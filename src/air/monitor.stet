@@ -22,6 +22,9 @@ pub type Bulletin {
 }
 
 fn Monitor.weigh(self, date: time.Date) -> List<Evidence> {
+  claim never panics
+  claim terminates
+
   claim result.size == @series.size
   claim every i in 0..result.size {
     result[i] == Evidence(@rules.pollutants[i], @series[i], date)
@@ -37,6 +40,9 @@ fn Monitor.weigh(self, date: time.Date) -> List<Evidence> {
 }
 
 pub fn Monitor.bulletin(self, date: time.Date) -> Bulletin {
+  claim never panics
+  claim terminates
+
   claim result.date == date and result.evidence == @weigh(date)
   claim result.verdict == verdict.judge(@rules, result.evidence)
 

@@ -18,6 +18,9 @@ pub data Tally { within: Int = 0, over: Int = 0, unknown: Int = 0 }
 pub fn Tally.days(self) -> Int { @within + @over + @unknown }
 
 pub fn Tally.of_period(station: Monitor, period: Period) -> Tally {
+  claim never panics
+  claim terminates
+
   claim result.within + result.over + result.unknown
     == time.days_between(period.first, period.last) + 1
   claim result.within == period.dates().count(date => station.bulletin(date).standing == :within)

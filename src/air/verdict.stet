@@ -72,6 +72,9 @@ fn worst_of(rules: Standard, concentrations: [Concentration?]) -> Rating? {
 pub fn judge(rules: Standard, evidence: [Evidence]) -> Verdict {
   require evidence.size == rules.pollutants.size
 
+  claim never panics
+  claim terminates
+
   claim if result is :published(_) { has_enough_pollutants(rules, evidence) }
 
   // The band and the index are those of the pollutant that's named.
