@@ -3,7 +3,7 @@ import time
 import ./averages { EndHour, lower_bound, rolling_average, total_in, valid_hours_in }
 import ./scale { Concentration }
 import ./screening { Hour }
-import ./series { Series }
+import ./series { Series, Status }
 import ./standard { Pollutant }
 
 pub data HourCounts { valid: Int = 0, stuck: Int = 0, impossible: Int = 0, missing: Int = 0 }
@@ -14,9 +14,23 @@ pub data Evidence {
   at_least: Concentration,  // what the valid hours prove, however few they are
 }
 
-pub fn first_hour(date: time.Date) -> Hour { date.day_number() * 24 }
+pub fn first_hour(date: time.Date) -> Hour {
+  claim result == 24 * date.day_number()
 
-pub fn last_hour(date: time.Date) -> Hour { first_hour(date) + 23 }
+  date.day_number() * 24
+}
+
+pub fn last_hour(date: time.Date) -> Hour {
+  claim result == 24 * (date.day_number() + 1) - 1
+
+  first_hour(date) + 23
+}
+
+// No hour belongs to two days, and none falls between one day and the next.
+pub proof fn days_share_out_the_hours(earlier: time.Date, later: time.Date) {
+  claim if earlier < later { last_hour(earlier) < first_hour(later) }
+  claim if time.days_between(earlier, later) == 1 { last_hour(earlier) + 1 == first_hour(later) }
+}
 
 // Whether the average that ends with this hour is one of those that can stand for the day.
 pub spec fn stands_for(pollutant: Pollutant, date: time.Date, last: Hour) -> Bool {
@@ -35,14 +49,32 @@ pub spec fn has_enough_hours(pollutant: Pollutant, series: Series, date: time.Da
     }
 }
 
+// The number of the hours in `from..to` that have this status, where none is a missing hour.
+pub spec fn hours_with(series: Series, from: Int, to: Int, status: Status?) -> Int {
+  range_list(from, to).count(hour => series.hours.get(hour) == status)
+}
+
+pub spec fn HourCounts.describe(self, series: Series, date: time.Date) -> Bool {
+  (from, to) = (first_hour(date), last_hour(date) + 1)
+  @valid == valid_hours_in(series, last_hour(date), 24)
+    and @stuck == hours_with(series, from, to, :stuck)
+    and @impossible == hours_with(series, from, to, :impossible)
+    and @missing == hours_with(series, from, to, none)
+}
+
 fn count_hours(series: Series, date: time.Date) -> HourCounts {
-  claim result.valid == valid_hours_in(series, last_hour(date), 24)
+  claim result.describe(series, date)
   claim result.valid + result.stuck + result.impossible + result.missing == 24
 
   var counts = HourCounts {}
   for hour in first_hour(date)..last_hour(date) + 1 {
     invariant counts.valid + counts.stuck + counts.impossible + counts.missing
       == hour - first_hour(date)
+    invariant counts.valid == range_list(first_hour(date), hour)
+      .count(done => averages.valid_value(series, done) is not none)
+    invariant counts.stuck == hours_with(series, first_hour(date), hour, :stuck)
+    invariant counts.impossible == hours_with(series, first_hour(date), hour, :impossible)
+    invariant counts.missing == hours_with(series, first_hour(date), hour, none)
 
     match series.hours.get(hour) {
       some(:valid(_)) => counts.valid += 1
@@ -109,6 +141,7 @@ pub fn Evidence.new(pollutant: Pollutant, series: Series, date: time.Date) -> Ev
   claim never panics
   claim terminates
 
+  claim result.hours.describe(series, date)
   claim (result.average is not none) == has_enough_hours(pollutant, series, date)
 
   // The day's figure is the highest of the averages that can stand for it.

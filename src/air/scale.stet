@@ -51,6 +51,28 @@ fn interpolate(offset: Int, width: Int, rise: Int) -> Int {
   (offset * rise).ceil_div(width)
 }
 
+// Whether the index is the first whole number on or above the table's line through this band.
+pub spec fn is_on_line(
+  bands: [Band],
+  breakpoints: [Concentration],
+  band: Int,
+  concentration: Concentration,
+  index: Int,
+) -> Bool {
+  opaque
+
+  require 0 <= band < min(bands.size, breakpoints.size)
+
+  (x0, y0) = if band == 0 {
+    (0, 0)
+  } else {
+    (breakpoints[band - 1].units, Int(bands[band - 1].top_index))
+  }
+
+  (x1, y1) = (breakpoints[band].units, bands[band].top_index)
+  (index - 1 - y0) * (x1 - x0) < (concentration.units - x0) * (y1 - y0) <= (index - y0) * (x1 - x0)
+}
+
 // Interpolates within the concentration's band. Past the last breakpoint the line continues, so
 // that the worse of two extremes still ranks higher.
 pub fn index_of(bands: Bands, breakpoints: Breakpoints, concentration: Concentration) -> Int {
@@ -61,6 +83,8 @@ pub fn index_of(bands: Bands, breakpoints: Breakpoints, concentration: Concentra
   claim result >= 0
   claim actual == 0 or result > bands[actual - 1].top_index
   claim actual == bands.size - 1 or result <= bands[actual].top_index
+
+  claim is_on_line(bands, breakpoints, actual, concentration, result)
 
   band = band_of(breakpoints, concentration)
   low = if band == 0 { 0 } else { breakpoints[band - 1].units }

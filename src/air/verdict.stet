@@ -1,6 +1,6 @@
 // Decides a day's band from the evidence for each pollutant, or why there can't be one.
 import ./evidence { Evidence }
-import ./scale { Concentration, band_of, index_of }
+import ./scale { Concentration, band_of, index_of, is_in_band, is_on_line }
 import ./standard { Standard }
 
 pub data Rating { pollutant: Size, band: Size, index: Int }
@@ -16,6 +16,12 @@ pub type Verdict = published(worst: Rating) | withheld(Shortfall)
 
 pub fn rate(rules: Standard, pollutant: Size, concentration: Concentration) -> Rating {
   require pollutant < rules.pollutants.size
+
+  // A pollutant is rated by its own row of the table.
+  spec row = rules.pollutants[pollutant].breakpoints
+  claim result.pollutant == pollutant
+    and is_in_band(row, concentration, result.band)
+    and is_on_line(rules.bands, row, result.band, concentration, result.index)
 
   breakpoints = rules.pollutants[pollutant].breakpoints
   Rating {
@@ -55,11 +61,26 @@ fn worst_of(rules: Standard, concentrations: [Concentration?]) -> Rating? {
     if concentrations[i] is some(concentration) and result is some(top) {
       rate(rules, i, concentration).index <= top.index
         and rate(rules, i, concentration).band <= top.band
+        and (i >= top.pollutant or rate(rules, i, concentration).index < top.index)
     }
   }
 
   var worst: Rating? = none
   for pollutant, each in concentrations {
+    invariant if worst is some(top) {
+      top.pollutant < pollutant
+        and concentrations[top.pollutant] is some(concentration)
+        and top == rate(rules, top.pollutant, concentration)
+    }
+
+    invariant every i in 0..pollutant {
+      if concentrations[i] is some(concentration) {
+        worst is some(top)
+          and rate(rules, i, concentration).index <= top.index
+          and (i >= top.pollutant or rate(rules, i, concentration).index < top.index)
+      }
+    }
+
     rating = rate(rules, pollutant, each else continue)
     if worst is some(leader) and leader.index >= rating.index { continue }
     worst = rating
@@ -94,9 +115,26 @@ pub fn judge(rules: Standard, evidence: [Evidence]) -> Verdict {
     }
   }
 
+  // A tie goes to the pollutant that's listed first.
+  claim every i in 0..evidence.size {
+    if result is :published(top) and i < top.pollutant and evidence[i].average is some(average) {
+      rate(rules, i, average).index < top.index
+    }
+  }
+
   // A band is only withheld for a true reason.
   claim if result is :withheld(:too_few_pollutants(_) | :no_required_pollutant) {
     not has_enough_pollutants(rules, evidence)
+  }
+
+  claim if result is :withheld(:too_few_pollutants(count)) {
+    count == evidence.count(each => each.average is not none) and count < rules.min_pollutants
+  }
+
+  claim if result is :withheld(:no_required_pollutant) {
+    not rules.needs_one_of.is_empty() and every i, pollutant in rules.pollutants {
+      if rules.needs_one_of.has(pollutant.name) { evidence[i].average is none }
+    }
   }
 
   claim if result is :withheld(:worse_than_counted(culprit, band)) {
