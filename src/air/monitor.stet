@@ -101,3 +101,22 @@ pub fn Monitor.bulletin(self, date: time.Date) -> Bulletin {
   standing: Standing = if worst.band <= @rules.limit_band() { :within } else { :over }
   Bulletin { date, evidence: found, verdict: judged, standing, reductions: cuts }
 }
+
+// If every cut in a bulletin is made and no pollutant rises, the day is in a cleaner band.
+pub proof fn cuts_reach_a_cleaner_band(station: Monitor, date: time.Date, later: [Evidence]) {
+  spec day = station.bulletin(date)
+
+  require later.size == station.series.size
+  require every i, each in later {
+    if each.average is some(average) {
+      average <= max(day.evidence[i].at_least, day.evidence[i].average else 0)
+        and every cut in day.reductions { cut.pollutant != i or average <= cut.from - cut.amount() }
+    }
+  }
+
+  claim if day.verdict is :published(top)
+      and top.band > 0
+      and verdict.judge(station.rules, later) is :published(next) {
+    next.band < top.band
+  }
+}

@@ -33,6 +33,11 @@ test "numbers are read as monitors export them" {
   expect status_of("1.5e2") == :valid(150)
 }
 
+test "a reading is kept to the nearest millionth" {
+  expect parse_reading("7.0000004") == :measured(7)
+  expect parse_reading("7.0000006") == :measured(7.000001)
+}
+
 test "a wild number is an impossible reading, and doesn't stop the file" {
   expect status_of(each("-999", "65535", "3.4e38", "1e999", "99999999999999999999", "inf", "-inf"))
     == :impossible
@@ -59,6 +64,8 @@ test "a time has to be the start of a local hour" {
       "2026-02-30 01:00",
       "2026-11-01T13:00:00Z",
       "2026-11-01 13:00:01",
+      "2026-11-01 13:00:00.001",
+      "2026-11-01T13:00+05:30",
     )
   ) is none
 }
@@ -82,4 +89,39 @@ test "a factor has to be above zero, or it would turn any air clean" {
   expect factors_refusal("Okhla,CO,2026-11-01,{each("0", "-1", "", "1001")}\n").contains("factor")
   expect factors_refusal("Okhla,CO,2026-11-01,1\nOkhla,CO,2026-11-01,2\n")
     == "line 3: CO: this date already has a different factor"
+}
+
+test "a factor may be up to 1,000, with up to six places" {
+  expect factors_refusal("Okhla,CO,2026-11-01,{each("1000", "0.000001")}\n") == "accepted"
+  expect factors_refusal("Okhla,CO,2026-11-01,{each("1000.000001", "1.0000001")}\n")
+    .contains("factor")
+}
+
+test "a factor for a pollutant that isn't in the standard is refused" {
+  expect factors_refusal("Okhla,co,2026-11-01,2\n")
+    == "line 2: co: the standard has no pollutant of this name"
+}
+
+test "the rows after an empty one are still read, and keep their line numbers" {
+  expect readings_refusal("{header},,,\nOkhla,2026-11-01 13:00,PM2.5,x\n")
+    == "line 3: the value must be a number, or blank"
+  expect factors_refusal(",,,\nOkhla,co,2026-11-01,2\n").starts_with("line 3: co:")
+}
+
+test "spaces around a cell aren't part of a name, but its case is" {
+  var book = Logbook(delhi())
+  add_readings(edit book, "{header}Okhla,1970-01-01 00:00,PM2.5,10\n")
+  add_calibrations(
+    edit book,
+    "monitor,pollutant,from,factor\n Okhla , PM2.5 ,1970-01-01, 2\nokhla,PM2.5,1970-01-01,3\n",
+  )
+  expect book.monitors().map(each => each.name) == ["Okhla", "okhla"]
+  expect book.monitors()[0].series[0].valid_at(0) == 20
+}
+
+test "a row or a header that could be read in two ways is refused" {
+  // It may be 1,234, which mustn't pass for 1.
+  expect readings_refusal("{header}Okhla,2026-11-01 13:00,PM2.5,1,234\n")
+    .contains("number of cells")
+  expect readings_refusal("monitor,time,pollutant,value,Value\n").contains("the same name")
 }

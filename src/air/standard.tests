@@ -34,6 +34,30 @@ test "no rule can ask for a band without evidence" {
   expect refusal(`_per_average": 6`, `_per_average": 0`).contains("min_hours_per_average")
 }
 
+test "numbers are accepted up to the bounds that keep the arithmetic exact, and no further" {
+  for (from, field, highest, beyond) in [
+    (`"max_possible": 100,`, "max_possible", "1000000,", "1000000.000001,"),
+    (`"top_index": 500`, "top_index", "1000000", "1000001"),
+    (`"average_hours": 8`, "average_hours", "8784", "8785"),
+    (`"min_hours_per_day": 16`, "min_hours_per_day", "24", "25"),
+  ] {
+    expect refusal(from, "\"{field}\": {highest}") == "accepted"
+    expect refusal(from, "\"{field}\": {beyond}").contains(field)
+  }
+
+  expect refusal("380]", "{each("1000000000", "380.001")}]") == "accepted"
+  expect refusal("380]", "{each("1000000000.001", "380.0001")}]").contains("breakpoints")
+}
+
+test "a rule may be as strict or as lax as still makes sense" {
+  expect refusal(`"min_pollutants": 3`, "\"min_pollutants\": {each(1, 6)}") == "accepted"
+  expect refusal(`"max_possible": 100,`, `"min_possible": 100, "max_possible": 100,`) == "accepted"
+  expect refusal(`"stuck_hours": 6`, `"stuck_hours": 2`) == "accepted"
+
+  // Every reading would be stuck.
+  expect refusal(`"stuck_hours": 6`, `"stuck_hours": 1`).contains("stuck_hours")
+}
+
 test "a misspelled rule is refused" {
   expect refusal("needs_one_of", "need_one_of").contains("need_one_of")
 }
