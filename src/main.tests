@@ -67,6 +67,19 @@ test "files that contradict each other are refused" with scenarios {
   })
 }
 
+test "each monitor gets the report that it would get alone, in order of name" with scenarios {
+  with_example(() => {
+    // It has Okhla's readings, but not its factors, its PM2.5 or its CO, so its counts differ too.
+    text = readings_csv.utf8_lossy().replace("Okhla", "Dwarka")
+    rows = text.lines().filter(row => not row.contains(",PM2.5,") and not row.contains(",CO,"))
+    write_file("dwarka", rows.join("\n"))
+    alone = run_command("rules dwarka").stdout
+    expect alone.ends_with("0 over it, 3 unknown\n")
+    expect run_command("rules hours dwarka --calibration factors")
+      == CommandResult { stdout: "{alone}\n{report.utf8_lossy()}" }
+  })
+}
+
 test "the period may be narrower or wider than the readings" with scenarios {
   with_example(() => {
     expect run_command("rules hours --tally-only --from 2026-11-02")

@@ -29,5 +29,11 @@ expect_text err 'no column named time'
 expect_exit 2 "$PROGRAM" "$example/standard.json" missing
 expect_text err 'no such file or folder'
 
+# A report that's cut short mustn't pass for a whole one.
+if [ -w /dev/full ]; then
+  expect_exit 3 sh -c '"$@" > /dev/full' sh "$PROGRAM" "$example/standard.json" "$example/readings.csv"
+  expect_text err 'the output is incomplete'
+fi
+
 expect_exit 0 "$PROGRAM" --help
 expect_text out usage

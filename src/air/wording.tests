@@ -66,6 +66,23 @@ test "a pollutant with just enough hours in the day is told what its average nee
   ]
 }
 
+test "the reasons and the limit are worded from the standard in use" {
+  low = all_day(0.5)
+  var station = monitor_with([low, low, low, hours_of(12, 1000), hours_of(5, 1)])
+  expect lines_for(station)[1]
+    == "  SO2 is at least Poor, but on too few valid hours to set the band."
+
+  station.rules.min_pollutants = 4
+  station.rules.pollutants[4].min_hours_per_day = 5
+  expect lines_for(station)[1] == "  Enough valid hours for 3 pollutants, and a band needs 4."
+  expect lines_for(station)[6]
+    == "  CO (5 valid hours, 19 missing): not counted, needs 6 in a period of 8"
+
+  station.rules.limit = "Poor"
+  day = Period { first: date("2026-11-01"), last: date("2026-11-01") }
+  expect tally_text(station, day, Tally { unknown: 1 }).contains("within the limit of Poor,")
+}
+
 test "a tally gives all three counts" {
   week = Period { first: date("2026-11-01"), last: date("2026-11-07") }
   expect tally_text(monitor_with([]), week, Tally { within: 1, over: 2, unknown: 4 })
