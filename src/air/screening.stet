@@ -67,6 +67,7 @@ fn mark_stuck(levels: [Level], stuck_hours: Int) -> List<Bool> {
 
   var marks = List<Bool>()
   while marks.size < levels.size {
+    // Each pass begins at the start of a run.
     invariant marks.size == 0
       or marks.size == levels.size
       or levels[marks.size - 1] != levels[marks.size]
@@ -137,7 +138,6 @@ fn find_stuck(pollutant: Pollutant, readings: Map<Hour, Reading>) -> Set<Hour> {
   } by {
     spec start = run_start(levels, i)
     spec end = run_end(levels, i)
-    prove is_run(levels, start, end)
     run_is_counted(pollutant, readings, possible, levels, start, end, i)
   }
 
@@ -190,11 +190,6 @@ pub proof fn frozen_hours_are_stuck(
 
   claim every hour in first..last + 1 { is_stuck(pollutant, readings, hour) } by {
     hours_are_counted(readings, first, last + 1)
-    prove every other in readings.entry_list() {
-      if first <= other.key <= last {
-        is_possible(pollutant, other.value) and is_unchanged(pollutant, readings, hour, other.key)
-      }
-    }
   }
 }
 

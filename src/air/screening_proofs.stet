@@ -59,22 +59,14 @@ proof fn run_is_counted(
   spec hour = timeline[at].0
   claim timeline.count(other => is_unchanged(pollutant, readings, hour, other.0)) == end - start
 
-  prove every i in 0..start { not is_unchanged(pollutant, readings, hour, timeline[i].0) } by {
-    prove timeline[i].0 <= timeline[start - 1].0 < hour
-  }
-
-  prove every i in end..timeline.size {
-    not is_unchanged(pollutant, readings, hour, timeline[i].0)
-  } by {
-    prove hour < timeline[end].0 <= timeline[i].0
-  }
+  // The different level just outside each end of the run cuts off every hour beyond it.
+  prove every i in 0..start { not is_unchanged(pollutant, readings, hour, timeline[i].0) }
+  prove every i in end..timeline.size { not is_unchanged(pollutant, readings, hour, timeline[i].0) }
 
   prove every i in start..end { is_unchanged(pollutant, readings, hour, timeline[i].0) }
   prove timeline[..start].count(other => is_unchanged(pollutant, readings, hour, other.0)) == 0
-  prove timeline[end..].count(other => is_unchanged(pollutant, readings, hour, other.0)) == 0
   prove timeline[start..end].count(other => is_unchanged(pollutant, readings, hour, other.0))
     == end - start
-  prove timeline == timeline[..start] + timeline[start..end] + timeline[end..]
 }
 
 proof fn hours_are_counted(readings: Map<Hour, Reading>, from: Int, to: Int) {
@@ -84,12 +76,5 @@ proof fn hours_are_counted(readings: Map<Hour, Reading>, from: Int, to: Int) {
 
   claim readings.entry_list().count(each => from <= each.key < to) >= to - from
 
-  if from < to {
-    hours_are_counted(readings, from, to - 1)
-    prove readings.has(to - 1)
-    prove readings.entry_list().count(each => each.key == to - 1) >= 1
-    prove readings.entry_list().count(each => from <= each.key < to)
-      == readings.entry_list().count(each => from <= each.key < to - 1)
-        + readings.entry_list().count(each => each.key == to - 1)
-  }
+  if from < to { hours_are_counted(readings, from, to - 1) }
 }
