@@ -21,6 +21,18 @@ test "a day at the limit is within it, and still has a cleaner band to reach" {
   expect bulletin_for(hours_of(24, 60.001)).standing == :over
 }
 
+fn steady_day(pm25: scale.Concentration, pm10: scale.Concentration) -> Bulletin {
+  monitor_with([hours_of(24, pm25), hours_of(24, pm10), hours_of(24, 10)])
+    .bulletin(date("2026-11-01"))
+}
+
+test "making every cut reaches the next cleaner band, and leaving one out doesn't" {
+  expect steady_day(105, 260).reductions.map(cut => (cut.pollutant, cut.to)) == [(0, 90), (1, 250)]
+  expect steady_day(90, 250).verdict == :published(Rating { pollutant: 0, band: 2, index: 200 })
+  expect steady_day(90, 260).verdict == :published(Rating { pollutant: 1, band: 3, index: 210 })
+  expect steady_day(105, 250).verdict == :published(Rating { pollutant: 0, band: 3, index: 250 })
+}
+
 test "a day past the end of the table aims for the band below the last" {
   expect bulletin_for(hours_of(24, 900)).reductions.map(cut => cut.to) == [250]
 }
