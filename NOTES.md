@@ -31,7 +31,9 @@
 - A value that's blank, `-`, `NA`, `N/A`, `NaN`, `None` or `null`, in any case, is a missing hour. A
   number of any wild size, or `inf`, is impossible. Other text is refused.
 - A repeated row counts once. Two different readings for an hour, two different factors for a date,
-  or a pollutant that isn't in the standard is refused, and then nothing is published.
+  or a pollutant that isn't in the standard is refused, and then nothing is published. That holds
+  across files too. Readings count as the same if they agree to six places, or are both too large to
+  hold.
 - Names of monitors and pollutants have to match exactly, apart from spaces around a CSV cell.
   Column names may be in any case, and other columns are ignored.
 - Readings are screened before they're calibrated. A missing or impossible hour doesn't end a stuck

@@ -78,24 +78,60 @@ A `Bulletin` holds the verdict, the reductions and each pollutant's evidence as 
 
 ## What's proved
 
+The proofs start at the readings and factors that are added to a `Logbook`, and end at a `Bulletin`
+or a `Tally` as values. They don't reach the files before that, or the text after it.
+
+- **A monitor holds just what was added for it.** Each reading is filed under its own monitor,
+  pollutant and hour, and each factor is kept beside the earlier ones. An addition is refused exactly
+  if its pollutant is unknown or it contradicts an earlier one, and then nothing changes. Each
+  monitor is listed once, in order of name.
+- **A reading is discarded exactly if it's impossible or stuck.** It's stuck if it's one of
+  `stuck_hours` or more equal readings with no other possible reading between them on the clock,
+  whatever order they arrived in. So a sensor that's frozen for that long is never believed, and a
+  possible value that came fewer times is always kept.
 - **A missing hour never counts as clean air.** An average is the mean of its valid hours alone, and
-  is never below the lowest of them. Every valid hour comes from a possible reading for that hour,
-  times the factor then in force.
+  is never below the lowest of them. A valid hour is that hour's reading times the factor then in
+  force, rounded up. A day's counts of valid, stuck, impossible and missing hours are exact.
 - **No band is published without the required valid hours and pollutants.** Nor is one published if
-  the valid hours of any pollutant, however few, prove a worse one. It's withheld for no other reason.
+  the valid hours of any pollutant, however few, prove a worse one. It's withheld for no other
+  reason, and the reason that's given is true.
 - **The worst pollutant sets the band.** No counted pollutant has a higher index or band than the one
-  that's named. An index lies in its band's range (the last has no ceiling), and a higher
-  concentration never scores lower.
+  that's named, and a tie goes to the first. An index is the table's line, rounded up. It lies in its
+  band's range (the last has no ceiling), and a higher concentration never scores lower.
 - **The reductions are just enough.** Every pollutant that's known to be above the next cleaner band
-  gets one. It brings that pollutant's figure into the band, and a smaller one wouldn't.
+  gets exactly one, and no other gets any. It brings that pollutant's figure into the band, and a
+  smaller one wouldn't. If all are made and no average rises above its pollutant's figure, any band
+  that's then published is cleaner. A cut is marked as a minimum exactly if the pollutant has no
+  average, or its incomplete hours prove a higher figure. What the missing hours held is unknown, so
+  such a cut may not be enough for the real air.
 - **Every day of a period is counted exactly once.** It's unknown exactly when its band is withheld,
   and never within the limit while any pollutant is known to be over it.
-- **In a list of readings, exactly the runs of `stuck_hours` or more are marked as stuck.** Putting
-  the readings in order for that, and discarding the marked hours, is only tested.
+- **These calls always end, and never panic:** `add_reading`, `add_calibration`, `monitors`,
+  `bulletin`, `Tally.of_period` and `rolling_average`. So no claim has to assume that the code it
+  calls returns.
 
-Also only tested: reading the files, filing each row under its monitor and hour, the exact index
-within a band, ties, the wording and the command. The tests compare the library with an independent
-model on 500 random monitors, and run two million readings through the command, which takes about a
-second and 250 MB. A standard's own consistency is checked as it's read.
+The proofs do assume that memory doesn't run out, and that Stet's standard library, including its
+calendar, keeps its own claims. `Monitor` and `Series` are plain data, so the rules on filing and
+discarding don't cover one that a caller builds by hand.
+
+## What's checked at run time
+
+- A standard's consistency, and the bounds in NOTES.md, are checked as each file is read.
+- A lower-level function panics if its arguments don't fit together, such as evidence for the wrong
+  number of pollutants. So does `rolling_average` if its hour is within a year of either end of an
+  Int, which no date is.
+- The wording's lookups of bands and pollutants are guarded. Nothing checks that the bulletin given
+  to `bulletin_text` is that monitor's.
+
+## What's only tested
+
+- Reading JSON and CSV, including times, numbers and blanks, and which message a refusal gives.
+- The wording, including naming the pollutant and saying "at least".
+- The command: merging its files, choosing the period, printing each monitor under its own name, and
+  its exit codes.
+
+The tests also compare the library, from CSV to bulletins and tallies, with an independent model on
+500 random networks of up to three monitors, with changing factors and fractional readings. A script
+runs two million readings through the command, which takes about a second and 250 MB.
 
 NOTES.md has the open questions and the smaller rules.
