@@ -37,6 +37,22 @@ test "a cut that rests on too few hours is marked as a minimum" {
   expect lines_for(station)[2] == "    cut PM2.5 by at least 10 µg/m³ (10%), to 90"
 }
 
+test "a bulletin says when hours that are too few to count prove a higher index" {
+  station = monitor_with([hours_of(15, 900), all_day(431), all_day(20), all_day(10)])
+  expect lines_for(station)[..3] == [
+    "Okhla, 2026-11-01: Severe (index 402), set by PM10, over the limit",
+    "  PM2.5 puts the index at 641 or more, but on too few valid hours to set it.",
+    "  To reach Very Poor:",
+  ]
+}
+
+test "a peak between two gaps isn't hidden behind the cleaner periods that are complete" {
+  gap = hours_of(3, none)
+  ozone = hours_of(9, 20) + gap + hours_of(5, 265) + gap + hours_of(4, 20)
+  expect lines_for(monitor_with([all_day(200), [], all_day(20), [], [], ozone])).last()
+    == "  O3 (18 valid hours, 6 missing): 20 µg/m³, index 20, but an incomplete period averages at least 165.625 µg/m³"
+}
+
 test "a withheld band comes with its reason" {
   low = all_day(0.5)
   expect lines_for(monitor_with([low]))[..2] == [
