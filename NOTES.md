@@ -15,7 +15,8 @@
 
 ## What must always hold
 
-1. A missing hour never counts as clean air.
+1. A missing hour never counts as clean air. A bulletin with a band never reads as cleaner than it
+   would if its missing hours had been spotless.
 2. A stuck or impossible reading never reaches an average, and no other reading is thrown away.
 3. No band is published without the required number of valid hours and pollutants.
 4. The worst pollutant sets the band, and the bulletin names it.
@@ -43,6 +44,9 @@
 - The index is linear between breakpoints, starting from 0. A concentration on a breakpoint is in the
   cleaner band. Past the last breakpoint, the band is the last one and the index keeps rising.
 - If pollutants tie on the whole-number index, the first in the standard is named.
+- If incomplete hours prove a higher index in the published band, the band stands, and the next line
+  gives that index and its pollutant. If they prove that a counted pollutant was above its highest
+  complete average, its own line says so.
 - A pollutant whose incomplete hours already put it above the next cleaner band gets a reduction too,
   worded "at least".
 - To keep the arithmetic exact, a standard or factor is refused beyond these bounds: a possible

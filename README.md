@@ -73,7 +73,8 @@ pub fn latest_bulletins(standard_json: Str, readings_csv: Str) -> List<Text> {
 }
 ```
 
-A `Bulletin` holds the verdict, the reductions and each pollutant's evidence as values.
+A `Bulletin` holds the verdict, the reductions and each pollutant's evidence as values. If you word
+it yourself, show its `proven_worse` beside the verdict.
 `Tally.of_period` counts days, and `averages.rolling_average` gives the average at any hour.
 
 ## What's proved
@@ -97,7 +98,8 @@ or a `Tally` as values. They don't reach the files before that, or the text afte
   reason, and the reason that's given is true.
 - **The worst pollutant sets the band.** No counted pollutant has a higher index or band than the one
   that's named, and a tie goes to the first. An index is the table's line, rounded up. It lies in its
-  band's range (the last has no ceiling), and a higher concentration never scores lower.
+  band's range (the last has no ceiling), and a higher concentration never scores lower. If hours that
+  are too few to count prove a higher index, the bulletin holds that one too, as `proven_worse`.
 - **The reductions are just enough.** Every pollutant that's known to be above the next cleaner band
   gets exactly one, and no other gets any. It brings that pollutant's figure into the band, and a
   smaller one wouldn't. If all are made and no average rises above its pollutant's figure, any band

@@ -34,7 +34,7 @@ test "a published bulletin shows all that it would if its gaps were spotless" {
   var rng = random.new(1), higher_indexes = 0, higher_figures = 0
   rules = delhi()
   day = date("2026-11-01")
-  for _ in 0..500 {
+  for _ in 0..1500 {
     station = monitor_with(rules.pollutants.map(each => patchy_day(edit rng, each.breakpoints[4])))
     patchy = station.bulletin(day)
     :published(headline) = patchy.verdict else continue

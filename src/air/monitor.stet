@@ -4,7 +4,7 @@ import ./evidence { Evidence, has_enough_hours }
 import ./reductions { Reduction, is_clean_enough, is_exact, lists_each_once }
 import ./series { Series }
 import ./standard { Standard }
-import ./verdict { Verdict }
+import ./verdict { Rating, Verdict }
 
 // `series` has an entry for each of the standard's pollutants, in order.
 pub data Monitor { name: Text, rules: Standard, series: List<Series> }
@@ -17,6 +17,9 @@ pub type Bulletin {
   pub readonly date: time.Date,
   pub readonly evidence: List<Evidence>,  // for each of the standard's pollutants, in order
   pub readonly verdict: Verdict,
+  // Hours that are too few to count may prove a higher index in the published band. Show this
+  // wherever the verdict is shown, or the gaps would pass for cleaner than clean air.
+  pub readonly proven_worse: Rating?,
   pub readonly standing: Standing,
   pub readonly reductions: List<Reduction>,  // to reach the next cleaner band, if there is one
 }
@@ -56,6 +59,20 @@ pub fn Monitor.bulletin(self, date: time.Date) -> Bulletin {
     verdict.has_enough_pollutants(@rules, result.evidence)
   }
 
+  // No pollutant's valid hours prove a higher index than the bulletin gives.
+  claim every i in 0..@series.size {
+    if result.verdict is :published(top) {
+      verdict.rate(@rules, i, result.evidence[i].at_least).index
+        <= (result.proven_worse else top).index
+    }
+  }
+
+  claim if result.proven_worse is some(floor) {
+    verdict.is_floor(@rules, result.evidence, floor)
+      and result.verdict is :published(top)
+      and floor.index > top.index
+  }
+
   claim match result.verdict {
     :published(top) => result.standing
       == if top.band <= @rules.limit_band() { :within } else { :over }
@@ -88,6 +105,7 @@ pub fn Monitor.bulletin(self, date: time.Date) -> Bulletin {
     date,
     evidence: found,
     verdict: judged,
+    proven_worse: none,
     standing: :unknown,
     reductions: [],
   }
@@ -99,7 +117,9 @@ pub fn Monitor.bulletin(self, date: time.Date) -> Bulletin {
   }
 
   standing: Standing = if worst.band <= @rules.limit_band() { :within } else { :over }
-  Bulletin { date, evidence: found, verdict: judged, standing, reductions: cuts }
+  floor = verdict.floor_of(@rules, found)
+  proven_worse = if floor.index > worst.index { floor } else { none }
+  Bulletin { date, evidence: found, verdict: judged, proven_worse, standing, reductions: cuts }
 }
 
 // If every cut in a bulletin is made and no pollutant rises, the day is in a cleaner band.

@@ -89,6 +89,31 @@ fn worst_of(rules: Standard, concentrations: [Concentration?]) -> Rating? {
   worst
 }
 
+// Whether `floor` is the highest rating that any pollutant's valid hours prove, however few.
+pub spec fn is_floor(rules: Standard, evidence: [Evidence], floor: Rating) -> Bool {
+  require evidence.size == rules.pollutants.size
+
+  floor.pollutant < evidence.size
+    and floor == rate(rules, floor.pollutant, evidence[floor.pollutant].at_least)
+    and every i in 0..evidence.size {
+      rate(rules, i, evidence[i].at_least).index <= floor.index
+        and rate(rules, i, evidence[i].at_least).band <= floor.band
+    }
+}
+
+// The rating that the day would have if every hour that isn't valid had been spotless.
+pub fn floor_of(rules: Standard, evidence: [Evidence]) -> Rating {
+  require evidence.size == rules.pollutants.size
+
+  claim never panics
+  claim terminates
+
+  claim is_floor(rules, evidence, result)
+
+  worst_of(rules, evidence.map(each => some(each.at_least)))
+    else panic("there's at least one pollutant")
+}
+
 // `evidence` has an entry for each of the standard's pollutants, in order.
 pub fn judge(rules: Standard, evidence: [Evidence]) -> Verdict {
   require evidence.size == rules.pollutants.size
@@ -151,8 +176,7 @@ pub fn judge(rules: Standard, evidence: [Evidence]) -> Verdict {
 
   worst = worst_of(rules, evidence.map(each => each.average))
     else panic("at least one pollutant is counted")
-  proven = worst_of(rules, evidence.map(each => some(each.at_least)))
-    else panic("there's at least one pollutant")
+  proven = floor_of(rules, evidence)
   if proven.band > worst.band {
     return :withheld(:worse_than_counted(proven.pollutant, proven.band))
   }

@@ -47,7 +47,14 @@ fn hours_text(hours: HourCounts) -> Text {
 fn evidence_text(rules: Standard, position: Size, found: Evidence) -> Text {
   pollutant = rules.pollutants[position]
   finding = if found.average is some(average) {
-    "{figure(average)} {pollutant.unit}, index {verdict.rate(rules, position, average).index}"
+    index = verdict.rate(rules, position, average).index
+    caveat = if found.at_least > average {
+      ", but an incomplete period averages at least {figure(found.at_least)} {pollutant.unit}"
+    } else {
+      ""
+    }
+
+    "{figure(average)} {pollutant.unit}, index {index}{caveat}"
   } else if found.hours.valid < pollutant.min_hours_per_day {
     "not counted, needs {pollutant.min_hours_per_day} in the day"
   } else {
@@ -65,6 +72,11 @@ pub fn bulletin_text(station: Monitor, day: Bulletin) -> Text {
     :published(worst) => {
       band = "{rules.bands[worst.band].name} (index {worst.index})"
       text += "{band}, set by {rules.pollutants[worst.pollutant].name}, {standing_text(day.standing)}\n"
+      if day.proven_worse is some(floor) {
+        culprit = rules.pollutants[floor.pollutant].name
+        text += "  {culprit} puts the index at {floor.index} or more, but on too few valid hours to set it.\n"
+      }
+
       if worst.band == 0 {
         text += "  This is the cleanest band.\n"
       } else {

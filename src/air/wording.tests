@@ -34,7 +34,7 @@ test "the cleanest band has nothing to cut" {
 
 test "a cut that rests on too few hours is marked as a minimum" {
   station = monitor_with([hours_of(12, 200), all_day(260), all_day(4), all_day(4)])
-  expect lines_for(station)[2] == "    cut PM2.5 by at least 10 µg/m³ (10%), to 90"
+  expect lines_for(station)[3] == "    cut PM2.5 by at least 10 µg/m³ (10%), to 90"
 }
 
 test "a bulletin says when hours that are too few to count prove a higher index" {
