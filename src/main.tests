@@ -133,6 +133,19 @@ table InputFile | path: Str {
   calibration   | "factors"
 }
 
+fn is_valid_standard(source: [u8]) -> Bool {
+  _ = Standard.parse(source) catch _ { return false }
+  true
+}
+
+test "the readings of a pollutant that the standard has renamed are refused" with scenarios {
+  with_example(() => {
+    write_file("rules", standard_json.replace(`"CO"`, `"C "`))
+    expect run_command("rules hours")
+      == refused(1, "hours: line 5: CO: the standard has no pollutant of this name")
+  })
+}
+
 // Changes one byte of a file, or cuts the file short there.
 test "a damaged file is refused, or else every day is still counted" (
   file: InputFile,
@@ -149,7 +162,15 @@ test "a damaged file is refused, or else every day is still counted" (
     if outcome.exit_code == 0 {
       expect outcome.stdout.contains("2026-11-01 to 2026-11-03 (3 days)")
     } else {
-      expect outcome.exit_code == 1 and outcome.stdout == "" and outcome.stderr.contains(file.path)
+      // A standard that's still valid can only have renamed a pollutant, so its readings are
+      // refused.
+      expect outcome.exit_code == 1 and outcome.stdout == ""
+      if file == :standard and is_valid_standard(contents) {
+        expect outcome.stderr.starts_with("airbands: hours: ")
+        expect outcome.stderr.ends_with("the standard has no pollutant of this name\n")
+      } else {
+        expect outcome.stderr.contains(file.path)
+      }
     }
   })
 }
