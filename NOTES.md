@@ -6,12 +6,30 @@
   of PM2.5 at 400 are too few to count, but they make a Severe day even if the other nine were
   spotless. The completeness rules alone would publish whatever the other pollutants say. That
   would count missing hours as clean air, so the band is withheld and the day is unknown.
+  That's so even if the complete pollutants are over the limit by themselves, so a worse reading can
+  move a day from "over" to "unknown". The alternative is to count such a day as over.
+- **Should a few dirty hours stop a day from being within the limit?** They do only if they prove
+  it. Fifteen hours of PM2.5 at 95 leave the day Satisfactory by the other pollutants, since nine
+  spotless hours would bring it to 59. The alternative is to withhold on the mean of those hours.
 - **Which rolling average stands for a day?** The spec doesn't say, so each pollutant chooses: the
   one that ends at midnight, or the highest that ends during the day.
 - **What is "the limit"?** It's taken to be a band, which the volunteers name. A day in that band or
   a cleaner one is within the limit.
 - **Is a monitor that sits at the top of its range stuck?** It's taken to be, though the air may
-  really be that bad. Its hours are discarded, and the bulletin says how many.
+  really be that bad. Its hours are discarded, and the bulletin says how many. So sixteen hours of
+  PM2.5 at 50 and eight pinned at 999 are published as Satisfactory, within the limit. The
+  alternative is to withhold the band when a stuck value is in a worse one.
+- **Should a factor for a monitor with no readings be refused?** It's taken to name a silent monitor.
+  So if "Okhla" is typed as "okhla" in the calibration file, Okhla is published uncalibrated, and the
+  only sign is an extra monitor with unknown days.
+- **Should each hour be rounded up before it's averaged?** It is, to three places, so hours of 59.9995
+  and 60.0005 in turn are over a breakpoint of 60. That could matter in a small unit such as ppm. The
+  alternative is to round only the average.
+- **Should a line break in an ignored cell be refused?** CSV allows one between quotes. So two lone
+  ditto marks, typed by hand in a column of notes, hide the rows after the first, up to and including
+  that of the second. Those hours are missing.
+- **Should other projects be able to build a `Monitor` or a `Series` by hand?** Any caller can, and
+  that skips the screening. The alternative is to let only a `Logbook` make them.
 
 ## What must always hold
 

@@ -31,8 +31,9 @@ that can't be opened, and 3 if output was lost. A withheld band isn't an error.
 ## The files
 
 **Readings** are CSV with the columns `monitor,time,pollutant,value`, in any order of rows. The time
-is the start of the hour on the local clock, as in `2026-11-01 13:00`. Include the day before the
-first one that you publish, since an average or a stuck run may begin there.
+is the start of the hour on the local clock, as in `2026-11-01 13:00`. An average or a stuck run may
+begin before the first day that you publish, so include at least the day before, or more for a longer
+average, and give `--from`.
 
 **Calibration** is CSV with the columns `monitor,pollutant,from,factor`. A reading is multiplied by
 the latest factor whose `from` date has come, or by 1 if there's none.
