@@ -30,3 +30,10 @@ test "readings are screened before they're calibrated" {
   frozen = pm25_series([9, 9, 9, 9, 9, 9], [Calibration { from: 3, factor: 2 }])
   expect frozen.hours.all((hour, status) => status == :stuck and frozen.valid_at(hour) is none)
 }
+
+test "fifty years of daily factors don't take long" {
+  days = 18_262
+  values = List.filled_by(days * 24, hour => Millionths(10 + hour % 2))
+  factors = List.filled_by(days, day => Calibration { from: day * 24, factor: 2 })
+  expect pm25_series(values, factors).valid_at(days * 24 - 1) == 22
+}
