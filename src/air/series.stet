@@ -32,11 +32,31 @@ pub spec fn is_product(level: Millionths, factor: Factor, concentration: Concent
   (concentration.units - 1) * 1_000_000_000 < exact <= concentration.units * 1_000_000_000
 }
 
-fn factor_at(calibrations: [Calibration], hour: Hour) -> Factor {
-  claim is_in_force(calibrations, hour, result)
+// Whether `timeline` has just these calibrations, in order of their start.
+spec fn is_timeline(calibrations: [Calibration], timeline: [Calibration]) -> Bool {
+  (every each in calibrations { timeline.has(each) })
+    and (every each in timeline { calibrations.has(each) })
+    and every later in 0..timeline.size {
+      every earlier in 0..later { timeline[earlier].from <= timeline[later].from }
+    }
+}
 
-  latest = calibrations.filter(each => each.from <= hour).max_by(each => each.from) else return 1
-  latest.factor
+fn in_order(calibrations: [Calibration]) -> List<Calibration> {
+  claim is_timeline(calibrations, result)
+
+  var timeline = copy calibrations
+  timeline.sort_by_int(each => each.from)
+  timeline
+}
+
+// A sensor may have a factor for every day, so this is a binary search.
+fn factor_at(timeline: [Calibration], hour: Hour) -> Factor {
+  claim every calibrations: List<Calibration> {
+    if is_timeline(calibrations, timeline) { is_in_force(calibrations, hour, result) }
+  }
+
+  started = timeline.partition_point(each => each.from <= hour)
+  if started == 0 { 1 } else { timeline[started - 1].factor }
 }
 
 // Rounds up, so that rounding never makes the air look cleaner.
@@ -83,7 +103,7 @@ pub fn Series.new(
       readings.has(hour)
         and is_possible(pollutant, readings[hour])
         and readings[hour] is :measured(level)
-        and concentration == calibrate(level, factor_at(calibrations, hour))
+        and concentration == calibrate(level, factor_at(in_order(calibrations), hour))
     }
   }
 
@@ -93,10 +113,11 @@ pub fn Series.new(
       == (screening.screen(pollutant, readings).get(hour) is some(:trusted(_)))
   }
 
+  timeline = in_order(calibrations)
   var hours = Map<Hour, Status>()
   for hour, screened in screening.screen(pollutant, readings) {
     hours[hour] = match screened {
-      :trusted(level) => :valid(calibrate(level, factor_at(calibrations, hour)))
+      :trusted(level) => :valid(calibrate(level, factor_at(timeline, hour)))
       :stuck => :stuck
       :impossible => :impossible
     }
