@@ -104,3 +104,12 @@ test "a tally gives all three counts" {
   expect tally_text(monitor_with([]), week, Tally { within: 1, over: 2, unknown: 4 })
     == "Okhla, 2026-11-01 to 2026-11-07 (7 days): 1 within the limit of Satisfactory, 2 over it, 4 unknown\n"
 }
+
+test "a monitor's figures are never printed under another's name" {
+  okhla = monitor_with([all_day(400), all_day(500), all_day(20)])
+  silent = Monitor { ..monitor_with([]), name: "Dwarka" }
+  day = date("2026-11-01")
+  period = Period { first: day, last: day }
+  expect bulletin_text(silent, okhla.bulletin(day)).starts_with("Dwarka, 2026-11-01: unknown")
+  expect tally_text(silent, period, Tally.of_period(okhla, period)).ends_with("1 unknown\n")
+}
