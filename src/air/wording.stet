@@ -1,6 +1,7 @@
 // Bulletins and tallies as text for the public.
+import time
 import ./evidence { Evidence, HourCounts }
-import ./monitor { Bulletin, Monitor, Standing }
+import ./monitor { Monitor, Standing }
 import ./reductions { Reduction }
 import ./scale { Concentration }
 import ./standard { Standard }
@@ -64,9 +65,10 @@ fn evidence_text(rules: Standard, position: Size, found: Evidence) -> Text {
   "{pollutant.name} ({hours_text(found.hours)}): {finding}"
 }
 
-// `day` has to be one of this monitor's bulletins.
-pub fn bulletin_text(station: Monitor, day: Bulletin) -> Text {
+// This and `tally_text` work out their own figures, so those are always the named monitor's.
+pub fn bulletin_text(station: Monitor, date: time.Date) -> Text {
   rules = station.rules
+  day = station.bulletin(date)
   var text = "{station.name}, {day.date}: "
   match day.verdict {
     :published(worst) => {
@@ -94,7 +96,8 @@ pub fn bulletin_text(station: Monitor, day: Bulletin) -> Text {
   text
 }
 
-pub fn tally_text(station: Monitor, period: Period, counts: Tally) -> Text {
+pub fn tally_text(station: Monitor, period: Period) -> Text {
+  counts = Tally.of_period(station, period)
   days = "{period.first} to {period.last} ({counts.days().with_noun("day", "days")})"
   within = "{counts.within} within the limit of {station.rules.limit}"
   "{station.name}, {days}: {within}, {counts.over} over it, {counts.unknown} unknown\n"
