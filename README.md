@@ -70,12 +70,12 @@ pub fn latest_bulletins(standard_json: Str, readings_csv: Str) -> List<Text> {
   var book = Logbook(Standard.parse(standard_json))
   sheets.add_readings(edit book, readings_csv)  // or book.add_reading, one at a time
   period = book.period else return []
-  book.monitors().map(station => wording.bulletin_text(station, station.bulletin(period.last)))
+  book.monitors().map(station => wording.bulletin_text(station, period.last))
 }
 ```
 
-A `Bulletin` holds the verdict, the reductions and each pollutant's evidence as values. If you word
-it yourself, show its `proven_worse` beside the verdict.
+`station.bulletin(date)` gives the verdict, the reductions and each pollutant's evidence as values.
+If you word it yourself, show its `proven_worse` beside the verdict.
 `Tally.of_period` counts days, and `averages.rolling_average` gives the average at any hour.
 
 ## What's proved
@@ -123,8 +123,7 @@ discarding don't cover one that a caller builds by hand.
 - A lower-level function panics if its arguments don't fit together, such as evidence for the wrong
   number of pollutants. So does `rolling_average` if its hour is within a year of either end of an
   Int, which no date is.
-- The wording's lookups of bands and pollutants are guarded. Nothing checks that the bulletin given
-  to `bulletin_text` is that monitor's.
+- The wording's lookups of bands and pollutants are guarded.
 
 ## What's only tested
 

@@ -7,7 +7,7 @@ import ./air/logbook { Logbook }
 import ./air/monitor { Monitor }
 import ./air/sheets
 import ./air/standard { Standard }
-import ./air/tally { Period, Tally }
+import ./air/tally { Period }
 import ./air/wording
 
 // Prints each monitor's daily air quality bulletins, and counts its days against the limit.
@@ -65,12 +65,10 @@ fn print_report(monitors: [Monitor], period: Period, tally_only: Bool) {
     add => for i, station in monitors {
       if not tally_only {
         if i > 0 { add("\n") }
-        for date in period.dates() {
-          add(wording.bulletin_text(station, station.bulletin(date)) + "\n")
-        }
+        for date in period.dates() { add(wording.bulletin_text(station, date) + "\n") }
       }
 
-      add(wording.tally_text(station, period, Tally.of_period(station, period)))
+      add(wording.tally_text(station, period))
     }
   )
 }

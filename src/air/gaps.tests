@@ -38,7 +38,7 @@ test "a published bulletin shows all that it would if its gaps were spotless" {
     station = monitor_with(rules.pollutants.map(each => patchy_day(edit rng, each.breakpoints[4])))
     patchy = station.bulletin(day)
     :published(headline) = patchy.verdict else continue
-    lines = wording.bulletin_text(station, patchy).lines().map(line => Text(line))
+    lines = wording.bulletin_text(station, day).lines().map(line => Text(line))
 
     spotless = with_spotless_gaps(station).bulletin(day)
     :published(least) = spotless.verdict else panic("a day without gaps has a band")

@@ -1,7 +1,7 @@
 import ./samples { date, hours_of, monitor_with }
 
 fn lines_for(station: Monitor) -> List<Text> {
-  bulletin_text(station, station.bulletin(date("2026-11-01"))).lines().map(line => Text(line))
+  bulletin_text(station, date("2026-11-01")).lines().map(line => Text(line))
 }
 
 fn all_day(value: Concentration) -> List<Concentration?> { hours_of(24, value) }
@@ -96,12 +96,13 @@ test "the reasons and the limit are worded from the standard in use" {
 
   station.rules.limit = "Poor"
   day = Period { first: date("2026-11-01"), last: date("2026-11-01") }
-  expect tally_text(station, day, Tally { unknown: 1 }).contains("within the limit of Poor,")
+  expect tally_text(station, day).contains("within the limit of Poor,")
 }
 
 test "a tally gives all three counts" {
   week = Period { first: date("2026-11-01"), last: date("2026-11-07") }
-  expect tally_text(monitor_with([]), week, Tally { within: 1, over: 2, unknown: 4 })
+  clean = hours_of(72, 10)
+  expect tally_text(monitor_with([all_day(20) + hours_of(48, 200), clean, clean]), week)
     == "Okhla, 2026-11-01 to 2026-11-07 (7 days): 1 within the limit of Satisfactory, 2 over it, 4 unknown\n"
 }
 
@@ -110,6 +111,7 @@ test "a monitor's figures are never printed under another's name" {
   silent = Monitor { ..monitor_with([]), name: "Dwarka" }
   day = date("2026-11-01")
   period = Period { first: day, last: day }
-  expect bulletin_text(silent, okhla.bulletin(day)).starts_with("Dwarka, 2026-11-01: unknown")
-  expect tally_text(silent, period, Tally.of_period(okhla, period)).ends_with("1 unknown\n")
+  expect bulletin_text(okhla, day).starts_with("Okhla, 2026-11-01: Severe")
+  expect bulletin_text(silent, day).starts_with("Dwarka, 2026-11-01: unknown")
+  expect tally_text(silent, period).ends_with("1 unknown\n")
 }
