@@ -125,3 +125,16 @@ test "a row or a header that could be read in two ways is refused" {
     .contains("number of cells")
   expect readings_refusal("monitor,time,pollutant,value,Value\n").contains("the same name")
 }
+
+test "the rows before a mistake aren't published" {
+  var book = Logbook(delhi()), text = Text(header)
+  for hour in 0..24 {
+    smog = if hour < 16 { "{20 + hour % 2}" } else if hour == 16 { "9oo" } else { "{900 + hour}" }
+    for name in ["PM2.5", "PM10", "NO2"] {
+      text += "Okhla,2026-11-01 {hour.zero_pad(2)}:00,{name},{smog}\n"
+    }
+  }
+
+  expect add_readings(edit book, text) fails BadRow { line: 50, .. }
+  expect book.monitors().map(each => each.bulletin(date("2026-11-01")).standing) == []
+}
