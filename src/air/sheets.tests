@@ -138,3 +138,42 @@ test "the rows before a mistake aren't published" {
   expect add_readings(edit book, text) fails BadRow { line: 50, .. }
   expect book.monitors().map(each => each.bulletin(date("2026-11-01")).standing) == []
 }
+
+type Station = okhla | rohini
+type Row { station: Station, slot: Slot }
+type Slot = Int where 1 <= it <= 4
+
+table Mistake | reading: Str                  | factor: Str {
+  bad_number  | "okhla,2026-11-09 00:00,CO,x" | "okhla,CO,2026-11-09,x"
+  bad_name    | "okhla,2026-11-09 00:00,co,1" | "okhla,co,2026-11-09,1"
+  short_row   | "okhla"                       | "okhla"
+  open_quote  | "\"okhla"                     | "\"okhla"
+  conflicting | "okhla,2026-11-01 00:00,CO,2" | "okhla,CO,2026-10-01,3"
+}
+
+test "a refused sheet leaves the logbook as it was, wherever its mistake is" (
+  rows: List<Row>,
+  mistake: Mistake,
+  position: u8,
+) {
+  var book = Logbook(delhi())
+  book.add_reading("okhla", "CO", date("2026-11-01"), 0, :measured(1))
+  book.add_calibration("okhla", "CO", date("2026-10-01"), 2)
+  before = book.monitors()
+  period = book.period
+
+  var readings = rows.map(row => "{row.station},2026-11-0{row.slot} 05:00,CO,7")
+  var factors = rows.map(row => "{row.station},CO,2026-11-0{row.slot},5")
+  at = Int(position) % (rows.size + 1)
+  readings.insert(at, mistake.reading)
+  factors.insert(at, mistake.factor)
+
+  var refusals = 0
+  add_readings(edit book, header + readings.join("\n")) catch _ { refusals += 1 }
+  add_calibrations(edit book, "monitor,pollutant,from,factor\n{factors.join("\n")}") catch _ {
+    refusals += 1
+  }
+
+  expect refusals == 2
+  expect book.monitors() == before and book.period == period
+}
