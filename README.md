@@ -67,13 +67,13 @@ import ./air/standard { Standard }
 import ./air/wording
 
 pub fn latest_bulletins(standard_json: Str, readings_csv: Str) -> List<Text> {
-  var book = Logbook(Standard.parse(standard_json))
-  sheets.add_readings(edit book, readings_csv)  // or book.add_reading, one at a time
+  book = sheets.with_readings(Logbook(Standard.parse(standard_json)), readings_csv)
   period = book.period else return []
   book.monitors().map(station => wording.bulletin_text(station, period.last))
 }
 ```
 
+A sheet is added whole or not at all, and `book.add_reading` adds a single hour.
 `station.bulletin(date)` gives the verdict, the reductions and each pollutant's evidence as values.
 If you word it yourself, show its `proven_worse` beside the verdict.
 `Tally.of_period` counts days, and `averages.rolling_average` gives the average at any hour.

@@ -39,12 +39,12 @@ fn load(options: Options) -> Logbook {
   var book = Logbook(rules)
   for file in options.readings {
     text = read_text(file)
-    sheets.add_readings(edit book, text) catch e { fail Failure.bad_data("{file}: {e}") }
+    book = sheets.with_readings(book, text) catch e { fail Failure.bad_data("{file}: {e}") }
   }
 
   for file in options.calibration {
     text = read_text(file)
-    sheets.add_calibrations(edit book, text) catch e { fail Failure.bad_data("{file}: {e}") }
+    book = sheets.with_calibrations(book, text) catch e { fail Failure.bad_data("{file}: {e}") }
   }
 
   book

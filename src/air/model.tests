@@ -272,8 +272,8 @@ fn logbook_for(world: World, seed: u64) -> Logbook {
   factors = two_sheets(edit rng, "monitor,pollutant,from,factor", factor_rows)
   var book = Logbook(standard_for(world))
   for i in 0..2 {
-    sheets.add_readings(edit book, readings[i])
-    sheets.add_calibrations(edit book, factors[i])
+    book = sheets.with_readings(book, readings[i])
+    book = sheets.with_calibrations(book, factors[i])
   }
 
   book

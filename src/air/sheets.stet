@@ -1,5 +1,5 @@
-// Reads the volunteers' CSV files into a logbook. After a failure, it holds the rows before that
-// one.
+// Reads the volunteers' CSV files into a logbook. Each call takes a logbook and returns one with
+// the whole sheet added, so a caller is never left with part of a sheet that was refused.
 import csv
 import time
 import ./logbook { Logbook }
@@ -58,7 +58,7 @@ fn open_sheet(text: Str, columns: [Text]) -> csv.Reader {
 }
 
 // The columns are monitor, time, pollutant and value.
-pub fn add_readings(edit book: Logbook, text: Str) {
+pub fn with_readings(take book: Logbook, text: Str) -> Logbook {
   var rows = open_sheet(text, csv.column_names<ReadingRow>())
   while rows.next() {
     if rows.row.all(cell => cell.is_blank()) { continue }
@@ -78,10 +78,12 @@ pub fn add_readings(edit book: Logbook, text: Str) {
       fail BadRow { line: rows.line, reason: "{row.pollutant}: {e.message}" }
     }
   }
+
+  book
 }
 
 // The columns are monitor, pollutant, from and factor.
-pub fn add_calibrations(edit book: Logbook, text: Str) {
+pub fn with_calibrations(take book: Logbook, text: Str) -> Logbook {
   var rows = open_sheet(text, csv.column_names<FactorRow>())
   while rows.next() {
     if rows.row.all(cell => cell.is_blank()) { continue }
@@ -90,4 +92,6 @@ pub fn add_calibrations(edit book: Logbook, text: Str) {
       fail BadRow { line: rows.line, reason: "{row.pollutant}: {e.message}" }
     }
   }
+
+  book
 }

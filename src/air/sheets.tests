@@ -6,19 +6,18 @@ const header = "monitor,time,pollutant,value\n"
 // What becomes of a PM2.5 value in the first hour of 1970, where none is a missing hour.
 fn status_of(value: Str) -> Status? {
   var book = Logbook(delhi())
-  add_readings(edit book, "{header}Okhla,1970-01-01 00:00,PM2.5,{value}\n")
+  book = with_readings(book, "{header}Okhla,1970-01-01 00:00,PM2.5,{value}\n")
   book.monitors()[0].series[0].hours.get(0)
 }
 
 fn readings_refusal(text: Str) -> Text {
-  var book = Logbook(delhi())
-  add_readings(edit book, text) catch e { return "{e}" }
+  _ = with_readings(Logbook(delhi()), text) catch e { return "{e}" }
   "accepted"
 }
 
 fn factors_refusal(rows: Str) -> Text {
-  var book = Logbook(delhi())
-  add_calibrations(edit book, "monitor,pollutant,from,factor\n{rows}") catch e { return "{e}" }
+  text = "monitor,pollutant,from,factor\n{rows}"
+  _ = with_calibrations(Logbook(delhi()), text) catch e { return "{e}" }
   "accepted"
 }
 
@@ -45,11 +44,11 @@ test "a wild number is an impossible reading, and doesn't stop the file" {
 
 test "a spreadsheet's export is read" {
   var book = Logbook(delhi())
-  add_readings(
-    edit book,
+  book = with_readings(
+    book,
     "\u{feff}Value, Pollutant,Note,Time,Monitor\r\n7 , PM2.5,ok,1970-01-02T01:00:00, ओखला\r\n,,,,\r\n",
   )
-  add_calibrations(edit book, "Monitor,Pollutant,From,Factor\nओखला,PM2.5,1970-01-02,1.5\n,,,\n")
+  book = with_calibrations(book, "Monitor,Pollutant,From,Factor\nओखला,PM2.5,1970-01-02,1.5\n,,,\n")
   expect book.monitors().map(each => each.series[0].valid_at(25)) == [10.5]
 }
 
@@ -110,9 +109,9 @@ test "the rows after an empty one are still read, and keep their line numbers" {
 
 test "spaces around a cell aren't part of a name, but its case is" {
   var book = Logbook(delhi())
-  add_readings(edit book, "{header}Okhla,1970-01-01 00:00,PM2.5,10\n")
-  add_calibrations(
-    edit book,
+  book = with_readings(book, "{header}Okhla,1970-01-01 00:00,PM2.5,10\n")
+  book = with_calibrations(
+    book,
     "monitor,pollutant,from,factor\n Okhla , PM2.5 ,1970-01-01, 2\nokhla,PM2.5,1970-01-01,3\n",
   )
   expect book.monitors().map(each => each.name) == ["Okhla", "okhla"]
@@ -127,7 +126,8 @@ test "a row or a header that could be read in two ways is refused" {
 }
 
 test "the rows before a mistake aren't published" {
-  var book = Logbook(delhi()), text = Text(header)
+  book = Logbook(delhi())
+  var text = Text(header)
   for hour in 0..24 {
     smog = if hour < 16 { "{20 + hour % 2}" } else if hour == 16 { "9oo" } else { "{900 + hour}" }
     for name in ["PM2.5", "PM10", "NO2"] {
@@ -135,7 +135,7 @@ test "the rows before a mistake aren't published" {
     }
   }
 
-  expect add_readings(edit book, text) fails BadRow { line: 50, .. }
+  expect with_readings(book, text) fails BadRow { line: 50, .. }
   expect book.monitors().map(each => each.bulletin(date("2026-11-01")).standing) == []
 }
 
@@ -169,9 +169,14 @@ test "a refused sheet leaves the logbook as it was, wherever its mistake is" (
   factors.insert(at, mistake.factor)
 
   var refusals = 0
-  add_readings(edit book, header + readings.join("\n")) catch _ { refusals += 1 }
-  add_calibrations(edit book, "monitor,pollutant,from,factor\n{factors.join("\n")}") catch _ {
+  book = with_readings(book, header + readings.join("\n")) catch _ {
     refusals += 1
+    book
+  }
+
+  book = with_calibrations(book, "monitor,pollutant,from,factor\n{factors.join("\n")}") catch _ {
+    refusals += 1
+    book
   }
 
   expect refusals == 2
