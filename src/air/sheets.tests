@@ -182,3 +182,9 @@ test "a refused sheet leaves the logbook as it was, wherever its mistake is" (
   expect refusals == 2
   expect book.monitors() == before and book.period == period
 }
+
+test "columns that are ignored may share a name" {
+  expect readings_refusal(
+    "monitor,time,Flag,pollutant,value,Flag\nOkhla,2026-11-01 13:00,a,CO,1,b\n"
+  ) == "accepted"
+}
