@@ -188,3 +188,31 @@ test "columns that are ignored may share a name" {
     "monitor,time,Flag,pollutant,value,Flag\nOkhla,2026-11-01 13:00,a,CO,1,b\n"
   ) == "accepted"
 }
+
+table Heading | cell: Str {
+  flag        | "Flag"
+  lower_flag  | " flag"
+  empty       | ""
+  space       | " "
+  two_lines   | "\"Note,\nif any\""
+}
+
+// A sheet of one row, with each extra column put in at its position.
+fn widened(heading: Str, row: Str, extras: [(Heading, u8)]) -> Text {
+  var names = heading.split(',').map(name => Text(name))
+  var cells = row.split(',').map(cell => Text(cell))
+  for (extra, position) in extras {
+    at = Int(position) % (names.size + 1)
+    names.insert(at, extra.cell)
+    cells.insert(at, "99")
+  }
+
+  "{names.join(",")}\n{cells.join(",")}\n"
+}
+
+test "other columns make no difference, whatever they're called" (extras: List<(Heading, u8)>) {
+  readings = widened("monitor,time,pollutant,value", "Okhla,1970-01-01 00:00,PM2.5,7", extras)
+  factors = widened("monitor,pollutant,from,factor", "Okhla,PM2.5,1970-01-01,2", extras)
+  book = with_calibrations(with_readings(Logbook(delhi()), readings), factors)
+  expect book.monitors().map(each => (each.name, each.series[0].valid_at(0))) == [("Okhla", 14)]
+}
