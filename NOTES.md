@@ -54,7 +54,7 @@
   across files too. Readings count as the same if they agree to six places, or are both too large to
   hold.
 - Names of monitors and pollutants have to match exactly, apart from spaces around a CSV cell.
-  Column names may be in any case, and other columns are ignored.
+  Column names may be in any case, and other columns are ignored, even if their names repeat.
 - Readings are screened before they're calibrated. A missing or impossible hour doesn't end a stuck
   run, so later readings can show that an earlier day's were stuck, and change its bulletin.
 - Readings are kept to six decimal places. Calibrated values and averages are rounded up to three,

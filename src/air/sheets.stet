@@ -44,10 +44,29 @@ fn parse_reading(text: Str) -> Reading? {
   }
 }
 
+fn column_name(heading: Str) -> Text { heading.trim().lower_ascii() }
+
+// The CSV reader refuses a repeated heading unless it's empty, so this empties the repeats of a
+// column that's ignored. One of `columns` may not repeat, since either could be the one meant.
+fn without_ignored_repeats(text: Str, columns: [Text]) -> Text {
+  var headings = csv.reader(text, ','), seen = Set<Text>(), changes = List<csv.Change>()
+  if not headings.next() { return text }
+  for i, heading in headings.row {
+    name = column_name(heading)
+    if seen.has(name) and not columns.has(name) { changes.push(:set(headings.row_number, i, "")) }
+    seen.add(name)
+  }
+
+  if changes.is_empty() { return text }
+  csv.with_changes(text, csv.Writer.for_programs(','), changes) catch csv.MissingRow(_) {
+    panic("the row of headings was just read")
+  }
+}
+
 // Column names are checked first, so that the wrong file is refused even if it has no rows.
 fn open_sheet(text: Str, columns: [Text]) -> csv.Reader {
   var rows = csv.named_reader(text, ',')
-  rows.rename_columns(name => name.trim().lower_ascii())
+  rows.rename_columns(name => column_name(name))
   for column in columns {
     if not rows.names.has(column) {
       fail BadRow { line: 1, reason: "there's no column named {column}" }
@@ -59,7 +78,9 @@ fn open_sheet(text: Str, columns: [Text]) -> csv.Reader {
 
 // The columns are monitor, time, pollutant and value.
 pub fn with_readings(take book: Logbook, text: Str) -> Logbook {
-  var rows = open_sheet(text, csv.column_names<ReadingRow>())
+  columns = csv.column_names<ReadingRow>()
+  sheet = without_ignored_repeats(text, columns)
+  var rows = open_sheet(sheet, columns)
   while rows.next() {
     if rows.row.all(cell => cell.is_blank()) { continue }
     row = rows.decode<ReadingRow>(csv.RecordOptions { trim_cells: true })
@@ -84,7 +105,9 @@ pub fn with_readings(take book: Logbook, text: Str) -> Logbook {
 
 // The columns are monitor, pollutant, from and factor.
 pub fn with_calibrations(take book: Logbook, text: Str) -> Logbook {
-  var rows = open_sheet(text, csv.column_names<FactorRow>())
+  columns = csv.column_names<FactorRow>()
+  sheet = without_ignored_repeats(text, columns)
+  var rows = open_sheet(sheet, columns)
   while rows.next() {
     if rows.row.all(cell => cell.is_blank()) { continue }
     row = rows.decode<FactorRow>(csv.RecordOptions { trim_cells: true })
