@@ -127,13 +127,18 @@ discarding don't cover one that a caller builds by hand.
 
 ## What's only tested
 
-- Reading JSON and CSV, including times, numbers and blanks, and which message a refusal gives.
-- The wording, including naming the pollutant and saying "at least".
+- Reading JSON and CSV, including times, numbers, blanks and extra columns, and which message a
+  refusal gives.
+- The wording, including naming the pollutant, saying "at least" and warning of a higher index. It's
+  compared with the same days' bulletins once their gaps are filled with zeros.
 - The command: merging its files, choosing the period, printing each monitor under its own name, and
   its exit codes.
 
 The tests also compare the library, from CSV to bulletins and tallies, with an independent model on
 500 random networks of up to three monitors, with changing factors and fractional readings. A script
 runs two million readings through the command, which takes about a second and 250 MB.
+
+Each average is summed afresh, so a long one is slow if `daily` is `highest`. With two pollutants
+averaged over a year, each year of a monitor takes about four seconds.
 
 NOTES.md has the open questions and the smaller rules.
