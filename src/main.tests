@@ -1,4 +1,5 @@
 // These tests run the real main on a simulated machine.
+import json
 import server/scenarios { CommandResult, read_file_bytes, run_command, start_command, write_file }
 
 const standard_json: [u8] = embed "../example/standard.json"
@@ -172,5 +173,133 @@ test "a damaged file is refused, or else every day is still counted" (
         expect outcome.stderr.contains(file.path)
       }
     }
+  })
+}
+
+// The example's standard, with just PM2.5 and PM10.
+fn write_particle_standard(min_pollutants: standard.PollutantCount) {
+  whole = Standard.parse(standard_json)
+  rules = Standard { ..whole, pollutants: whole.pollutants[..2], min_pollutants, needs_one_of: [] }
+  write_file("rules", json.encode(rules))
+}
+
+// Readings that average `level`, and vary enough not to be stuck.
+fn about(count: Size, level: Int) -> List<Int> {
+  var values = List<Int>()
+  for _ in 0..count / 2 { values.extend([level - 1, level + 1]) }
+  values.grow_to(count, level)
+  values
+}
+
+// One monitor's hours from the start of 2026-11-01.
+data Particles { monitor: Text, pm25: List<Int>, pm10: List<Int> = about(24, 90) }
+
+fn write_particles(days: [Particles]) {
+  var sheet = "monitor,time,pollutant,value\n"
+  for day in days {
+    for (name, values) in [("PM2.5", day.pm25), ("PM10", day.pm10)] {
+      for hour, value in values {
+        sheet += "{day.monitor},2026-11-01 {hour.zero_pad(2)}:00,{name},{value}\n"
+      }
+    }
+  }
+
+  write_file("hours", sheet)
+}
+
+fn printed(lines: Str) -> CommandResult { CommandResult { stdout: "{lines}\n" } }
+
+test "hours that are pinned high withhold a band within the limit, but not one over it"
+    with scenarios {
+  with_example(() => {
+    write_particle_standard(1)
+    pm25 = about(16, 50) + List.filled(8, 999)
+    write_particles([
+      Particles { monitor: "Okhla", pm25 },
+      Particles { monitor: "Rohini", pm25, pm10: about(24, 200) },
+    ])
+    expect run_command("rules hours") == printed("""
+      Okhla, 2026-11-01: unknown, the evidence is too thin to publish a band
+        PM2.5 may be over the limit, on hours that are stuck or too few to count.
+        PM2.5 (16 valid hours, 8 stuck): 50 µg/m³, index 84
+        PM10 (24 valid hours): 90 µg/m³, index 90
+
+      Okhla, 2026-11-01 to 2026-11-01 (1 day): 0 within the limit of Satisfactory, 0 over it, 1 unknown
+
+      Rohini, 2026-11-01: Moderate (index 167), set by PM10, over the limit
+        To reach Satisfactory:
+          cut PM10 by 100 µg/m³ (50%), to 100
+        PM2.5 (16 valid hours, 8 stuck): 50 µg/m³, index 84
+        PM10 (24 valid hours): 200 µg/m³, index 167
+
+      Rohini, 2026-11-01 to 2026-11-01 (1 day): 0 within the limit of Satisfactory, 1 over it, 0 unknown
+      """)
+  })
+}
+
+test "too few hours withhold a band if their mean is over the limit, whatever is stuck"
+    with scenarios {
+  with_example(() => {
+    write_particle_standard(1)
+    write_particles([
+      Particles { monitor: "Dwarka", pm25: about(15, 60) },
+      Particles { monitor: "Okhla", pm25: about(15, 95) },
+      Particles { monitor: "Rohini", pm25: about(15, 95) + List.filled(9, 0) },
+    ])
+    expect run_command("rules hours") == printed("""
+      Dwarka, 2026-11-01: Satisfactory (index 90), set by PM10, within the limit
+        To reach Good:
+          cut PM2.5 by at least 7.5 µg/m³ (20%), to 30
+          cut PM10 by 40 µg/m³ (45%), to 50
+        PM2.5 (15 valid hours, 9 missing): not counted, needs 16 in the day
+        PM10 (24 valid hours): 90 µg/m³, index 90
+
+      Dwarka, 2026-11-01 to 2026-11-01 (1 day): 1 within the limit of Satisfactory, 0 over it, 0 unknown
+
+      Okhla, 2026-11-01: unknown, the evidence is too thin to publish a band
+        PM2.5 may be over the limit, on hours that are stuck or too few to count.
+        PM2.5 (15 valid hours, 9 missing): not counted, needs 16 in the day
+        PM10 (24 valid hours): 90 µg/m³, index 90
+
+      Okhla, 2026-11-01 to 2026-11-01 (1 day): 0 within the limit of Satisfactory, 0 over it, 1 unknown
+
+      Rohini, 2026-11-01: unknown, the evidence is too thin to publish a band
+        PM2.5 may be over the limit, on hours that are stuck or too few to count.
+        PM2.5 (15 valid hours, 9 stuck): not counted, needs 16 in the day
+        PM10 (24 valid hours): 90 µg/m³, index 90
+
+      Rohini, 2026-11-01 to 2026-11-01 (1 day): 0 within the limit of Satisfactory, 0 over it, 1 unknown
+      """)
+  })
+}
+
+test "stuck hours are calibrated, and a mean on the breakpoint isn't over" with scenarios {
+  with_example(() => {
+    write_particle_standard(1)
+    write_particles([
+      Particles { monitor: "Okhla", pm25: about(16, 100) + List.filled(8, 160) },
+      Particles { monitor: "Rohini", pm25: about(16, 100) + List.filled(8, 161) },
+    ])
+    write_file(
+      "factors",
+      "monitor,pollutant,from,factor\nOkhla,PM2.5,2026-10-01,0.5\nRohini,PM2.5,2026-10-01,0.5\n",
+    )
+    expect run_command("rules hours --calibration factors") == printed("""
+      Okhla, 2026-11-01: Satisfactory (index 90), set by PM10, within the limit
+        To reach Good:
+          cut PM2.5 by 20 µg/m³ (40%), to 30
+          cut PM10 by 40 µg/m³ (45%), to 50
+        PM2.5 (16 valid hours, 8 stuck): 50 µg/m³, index 84
+        PM10 (24 valid hours): 90 µg/m³, index 90
+
+      Okhla, 2026-11-01 to 2026-11-01 (1 day): 1 within the limit of Satisfactory, 0 over it, 0 unknown
+
+      Rohini, 2026-11-01: unknown, the evidence is too thin to publish a band
+        PM2.5 may be over the limit, on hours that are stuck or too few to count.
+        PM2.5 (16 valid hours, 8 stuck): 50 µg/m³, index 84
+        PM10 (24 valid hours): 90 µg/m³, index 90
+
+      Rohini, 2026-11-01 to 2026-11-01 (1 day): 0 within the limit of Satisfactory, 0 over it, 1 unknown
+      """)
   })
 }
