@@ -13,11 +13,11 @@ test "missing and discarded hours are left out, and aren't taken for zeros" {
   var series = series_from(0, [200, none, 200, 200, none, 200, 200, 200])
   expect rolling_average(ozone(), series, 7) == 200
 
-  series.hours[1] = :stuck
+  series.hours[1] = :stuck(999)
   series.hours[4] = :impossible
   expect rolling_average(ozone(), series, 7) == 200
 
-  series.hours[0] = :stuck
+  series.hours[0] = :stuck(999)
   expect rolling_average(ozone(), series, 7) is none
 }
 

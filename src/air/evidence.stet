@@ -54,10 +54,38 @@ pub spec fn hours_with(series: Series, from: Int, to: Int, status: Status?) -> I
   range_list(from, to).count(hour => series.hours.get(hour) == status)
 }
 
+pub spec fn stuck_hours_in(series: Series, from: Int, to: Int) -> Int {
+  range_list(from, to).count(hour => series.hours.get(hour) is some(:stuck(_)))
+}
+
+// The sum of those hours, in thousandths.
+pub spec fn stuck_total_in(series: Series, from: Int, to: Int) -> Int {
+  range_list(from, to)
+    .sum(hour => if series.hours.get(hour) is some(:stuck(value)) { value.units } else { 0 })
+}
+
+// Whether the day's own hours that are too few to count, or its valid and stuck hours together,
+// have a mean above this band. Nothing is above the last band.
+pub spec fn may_be_above(
+  pollutant: Pollutant,
+  series: Series,
+  date: time.Date,
+  band: Size,
+) -> Bool {
+  if band >= pollutant.breakpoints.size - 1 { return false }
+  top = pollutant.breakpoints[band].units
+  valid = valid_hours_in(series, last_hour(date), 24)
+  valid_total = total_in(series, last_hour(date), 24)
+  stuck = stuck_hours_in(series, first_hour(date), last_hour(date) + 1)
+  stuck_total = stuck_total_in(series, first_hour(date), last_hour(date) + 1)
+  (not has_enough_hours(pollutant, series, date) and valid_total > top * valid)
+    or (stuck > 0 and valid_total + stuck_total > top * (valid + stuck))
+}
+
 pub spec fn HourCounts.describe(self, series: Series, date: time.Date) -> Bool {
   (from, to) = (first_hour(date), last_hour(date) + 1)
   @valid == valid_hours_in(series, last_hour(date), 24)
-    and @stuck == hours_with(series, from, to, :stuck)
+    and @stuck == stuck_hours_in(series, from, to)
     and @impossible == hours_with(series, from, to, :impossible)
     and @missing == hours_with(series, from, to, none)
 }
@@ -72,13 +100,13 @@ fn count_hours(series: Series, date: time.Date) -> HourCounts {
       == hour - first_hour(date)
     invariant counts.valid == range_list(first_hour(date), hour)
       .count(done => averages.valid_value(series, done) is not none)
-    invariant counts.stuck == hours_with(series, first_hour(date), hour, :stuck)
+    invariant counts.stuck == stuck_hours_in(series, first_hour(date), hour)
     invariant counts.impossible == hours_with(series, first_hour(date), hour, :impossible)
     invariant counts.missing == hours_with(series, first_hour(date), hour, none)
 
     match series.hours.get(hour) {
       some(:valid(_)) => counts.valid += 1
-      some(:stuck) => counts.stuck += 1
+      some(:stuck(_)) => counts.stuck += 1
       some(:impossible) => counts.impossible += 1
       none => counts.missing += 1
     }

@@ -40,8 +40,8 @@ test "too few hours still prove a lower bound" {
 
 test "each hour of the day is accounted for" {
   var series = series_from(-24, hours_of(18, 70))
-  series.hours[-3] = :stuck
-  series.hours[-2] = :stuck
+  series.hours[-3] = :stuck(999)
+  series.hours[-2] = :stuck(999)
   series.hours[-1] = :impossible
   series.hours[0] = :impossible
   expect Evidence(pm25(), series, date("1969-12-31")).hours

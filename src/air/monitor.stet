@@ -1,6 +1,6 @@
 // A monitor's bulletin for each day.
 import time
-import ./evidence { Evidence, has_enough_hours }
+import ./evidence { Evidence, has_enough_hours, may_be_above }
 import ./reductions { Reduction, is_clean_enough, is_exact, lists_each_once }
 import ./series { Series }
 import ./standard { Standard }
@@ -83,6 +83,13 @@ pub fn Monitor.bulletin(self, date: time.Date) -> Bulletin {
   claim every i in 0..@series.size {
     if result.standing == :within {
       is_clean_enough(@rules, i, result.evidence[i], @rules.limit_band())
+    }
+  }
+
+  // Nor is it while any pollutant's stuck or uncounted hours say otherwise.
+  claim every i in 0..@series.size {
+    if result.standing == :within {
+      not may_be_above(@rules.pollutants[i], @series[i], date, @rules.limit_band())
     }
   }
 

@@ -9,7 +9,7 @@ pub type Hour = Int
 // What a monitor reported. `off_scale` stands for a number that's too large to hold.
 pub type Reading = measured(Millionths) | off_scale
 
-pub type Screened = trusted(Level) | stuck | impossible
+pub type Screened = trusted(Level) | stuck(Level) | impossible
 
 pub spec fn is_possible(pollutant: Pollutant, reading: Reading) -> Bool {
   reading is :measured(value) and pollutant.min_possible <= value <= pollutant.max_possible
@@ -159,7 +159,9 @@ pub fn screen(pollutant: Pollutant, readings: Map<Hour, Reading>) -> Map<Hour, S
       :trusted(level) => readings[hour] == :measured(level)
         and is_possible(pollutant, readings[hour])
         and not is_stuck(pollutant, readings, hour)
-      :stuck => is_possible(pollutant, readings[hour]) and is_stuck(pollutant, readings, hour)
+      :stuck(level) => readings[hour] == :measured(level)
+        and is_possible(pollutant, readings[hour])
+        and is_stuck(pollutant, readings, hour)
       :impossible => not is_possible(pollutant, readings[hour])
     }
   }
@@ -169,7 +171,7 @@ pub fn screen(pollutant: Pollutant, readings: Map<Hour, Reading>) -> Map<Hour, S
   for hour, reading in readings {
     hours[hour] = match possible_level(pollutant, reading) {
       none => :impossible
-      some(_) if stuck.has(hour) => :stuck
+      some(level) if stuck.has(hour) => :stuck(level)
       some(level) => :trusted(level)
     }
   }

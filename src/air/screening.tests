@@ -13,7 +13,7 @@ fn outcomes(readings: [(Hour, Millionths)]) -> Text {
   readings
     .map(((hour, _)) => match hours[hour] {
       :trusted(_) => "t"
-      :stuck => "s"
+      :stuck(_) => "s"
       :impossible => "i"
     })
     .join("")

@@ -8,7 +8,8 @@ pub type Factor = Millionths where 0 < it <= 1000
 // A factor applies from its hour until the next one starts, so a new one doesn't rewrite the past.
 pub data Calibration { from: Hour, factor: Factor }
 
-pub type Status = valid(Concentration) | stuck | impossible
+// A stuck hour's value is only ever a reason to withhold a band.
+pub type Status = valid(Concentration) | stuck(Concentration) | impossible
 
 // An hour with no entry is missing.
 pub data Series { hours: Map<Hour, Status> }
@@ -77,13 +78,12 @@ pub spec fn Series.comes_from(
 ) -> Bool {
   (every hour: Hour { @hours.has(hour) == readings.has(hour) }) and every hour, status in @hours {
     readings.get(hour) is some(reading) and match status {
-      :valid(concentration) => is_possible(pollutant, reading)
-        and not is_stuck(pollutant, readings, hour)
+      :valid(concentration) | :stuck(concentration) => is_possible(pollutant, reading)
+        and (status is :stuck(_)) == is_stuck(pollutant, readings, hour)
         and reading is :measured(level)
         and any factor: Factor {
           is_in_force(calibrations, hour, factor) and is_product(level, factor, concentration)
         }
-      :stuck => is_possible(pollutant, reading) and is_stuck(pollutant, readings, hour)
       :impossible => not is_possible(pollutant, reading)
     }
   }
@@ -118,7 +118,7 @@ pub fn Series.new(
   for hour, screened in screening.screen(pollutant, readings) {
     hours[hour] = match screened {
       :trusted(level) => :valid(calibrate(level, factor_at(timeline, hour)))
-      :stuck => :stuck
+      :stuck(level) => :stuck(calibrate(level, factor_at(timeline, hour)))
       :impossible => :impossible
     }
   }

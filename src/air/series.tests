@@ -28,7 +28,8 @@ test "readings are screened before they're calibrated" {
   expect doubled.valid_at(0) == 4000
 
   frozen = pm25_series([9, 9, 9, 9, 9, 9], [Calibration { from: 3, factor: 2 }])
-  expect frozen.hours.all((hour, status) => status == :stuck and frozen.valid_at(hour) is none)
+  expect frozen.hours.all((hour, status) => status is :stuck(_) and frozen.valid_at(hour) is none)
+  expect frozen.hours[2] == :stuck(9) and frozen.hours[3] == :stuck(18)
 }
 
 test "fifty years of daily factors don't take long" {

@@ -9,7 +9,7 @@ fn all_day(value: Concentration) -> List<Concentration?> { hours_of(24, value) }
 test "a bulletin names the pollutant, the reductions and the evidence" {
   var station = monitor_with([all_day(105.5), all_day(260), hours_of(21, 20), hours_of(1, 5)])
   midnight = evidence.first_hour(date("2026-11-01"))
-  station.series[2].hours[midnight + 22] = :stuck
+  station.series[2].hours[midnight + 22] = :stuck(999)
   station.series[2].hours[midnight + 23] = :impossible
   expect lines_for(station) == [
     "Okhla, 2026-11-01: Poor (index 252), set by PM2.5, over the limit",
