@@ -8,17 +8,10 @@
   would count missing hours as clean air, so the band is withheld and the day is unknown.
   That's so even if the complete pollutants are over the limit by themselves, so a worse reading can
   move a day from "over" to "unknown". The alternative is to count such a day as over.
-- **Should a few dirty hours stop a day from being within the limit?** They do only if they prove
-  it. Fifteen hours of PM2.5 at 95 leave the day Satisfactory by the other pollutants, since nine
-  spotless hours would bring it to 59. The alternative is to withhold on the mean of those hours.
 - **Which rolling average stands for a day?** The spec doesn't say, so each pollutant chooses: the
   one that ends at midnight, or the highest that ends during the day.
 - **What is "the limit"?** It's taken to be a band, which the volunteers name. A day in that band or
   a cleaner one is within the limit.
-- **Is a monitor that sits at the top of its range stuck?** It's taken to be, though the air may
-  really be that bad. Its hours are discarded, and the bulletin says how many. So sixteen hours of
-  PM2.5 at 50 and eight pinned at 999 are published as Satisfactory, within the limit. The
-  alternative is to withhold the band when a stuck value is in a worse one.
 - **Should a factor for a monitor with no readings be refused?** It's taken to name a silent monitor.
   So if "Okhla" is typed as "okhla" in the calibration file, Okhla is published uncalibrated, and the
   only sign is an extra monitor with unknown days.
@@ -35,12 +28,14 @@
 
 1. A missing hour never counts as clean air. A bulletin with a band never reads as cleaner than it
    would if its missing hours had been spotless.
-2. A stuck or impossible reading never reaches an average, and no other reading is thrown away.
+2. A stuck or impossible reading enters no published figure, and no other reading is thrown away.
 3. No band is published without the required number of valid hours and pollutants.
 4. The worst pollutant sets the band, and the bulletin names it.
 5. Making all the reductions in a bulletin reaches the next cleaner band, and none is larger than
    it has to be.
 6. Every day is counted exactly once, as within the limit, over it or unknown.
+7. No day is within the limit while its stuck or uncounted hours say otherwise. Such a doubt only
+   ever withholds a band that would be within the limit.
 
 ## Other rules
 

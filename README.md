@@ -28,6 +28,19 @@ first reading's date to the last's, unless `--from` or `--to` gives another. `--
 just the counts. The command exits with 1 for a mistake in a file, 2 for a wrong option or a file
 that can't be opened, and 3 if output was lost. A withheld band isn't an error.
 
+## Days without a band
+
+A band is withheld if too few pollutants are counted, if none that's required is, or if incomplete
+hours prove a worse band. Failing those, a band that would be within the limit is withheld, and the
+day is unknown, if any pollutant:
+
+- isn't counted, and the mean of its valid hours is over the limit; or
+- has stuck hours, and the mean of its valid and stuck hours together is over the limit.
+
+These means are of the day's own 24 hours, calibrated and rounded as usual, and the bulletin names the
+first such pollutant in the standard. Readings can't tell smog from a broken sensor, so **a sensor
+frozen high makes clean days unknown.**
+
 ## The files
 
 **Readings** are CSV with the columns `monitor,time,pollutant,value`, in any order of rows. The time
@@ -135,7 +148,7 @@ discarding don't cover one that a caller builds by hand.
   its exit codes.
 
 The tests also compare the library, from CSV to bulletins and tallies, with an independent model on
-500 random networks of up to three monitors, with changing factors and fractional readings. A script
+800 random networks of up to three monitors, with changing factors and fractional readings. A script
 runs two million readings through the command, which takes about a second and 250 MB.
 
 Each average is summed afresh, so a long one is slow if `daily` is `highest`. With two pollutants

@@ -22,13 +22,13 @@ pub spec fn total_in(series: Series, last: Hour, span: Int) -> Int {
   range_list(last - span + 1, last + 1).sum(hour => (valid_value(series, hour) else 0).units)
 }
 
-data Window { total: Thousandths, valid_hours: Int }
+internal data Window { total: Thousandths, hours: Int }
 
-fn window(series: Series, last: EndHour, span: Span) -> Window {
-  claim result.valid_hours == valid_hours_in(series, last, span)
+internal fn window(series: Series, last: EndHour, span: Span) -> Window {
+  claim result.hours == valid_hours_in(series, last, span)
   claim result.total.units == total_in(series, last, span)
-  claim 0 <= result.valid_hours <= span
-  claim 0 <= result.total.units <= result.valid_hours * 1_000_000_000_000
+  claim 0 <= result.hours <= span
+  claim 0 <= result.total.units <= result.hours * 1_000_000_000_000
 
   var total: Thousandths = 0, valid_hours = 0
   for hour in last - span + 1..last + 1 {
@@ -37,7 +37,7 @@ fn window(series: Series, last: EndHour, span: Span) -> Window {
     valid_hours += 1
   }
 
-  Window { total, valid_hours }
+  Window { total, hours: valid_hours }
 }
 
 // The average of the period that ends with the hour `last`, or none if it has too few valid hours.
@@ -52,8 +52,8 @@ pub fn rolling_average(pollutant: Pollutant, series: Series, last: EndHour) -> C
   claim if result is some(mean) { (mean.units - 1) * count < total <= mean.units * count }
 
   found = window(series, last, pollutant.average_hours)
-  if found.valid_hours < pollutant.min_hours_per_average { return none }
-  found.total.div(found.valid_hours, :ceiling)
+  if found.hours < pollutant.min_hours_per_average { return none }
+  found.total.div(found.hours, :ceiling)
 }
 
 // The least that the period's true average could be, whatever the other hours held. It's a reason

@@ -1,7 +1,7 @@
 // What one pollutant's readings say about one day.
 import time
-import ./averages { EndHour, lower_bound, rolling_average, total_in, valid_hours_in }
-import ./scale { Concentration }
+import ./averages { EndHour, Window, lower_bound, rolling_average, total_in, valid_hours_in }
+import ./scale { Concentration, Thousandths, band_of }
 import ./screening { Hour }
 import ./series { Series, Status }
 import ./standard { Pollutant }
@@ -12,6 +12,9 @@ pub data Evidence {
   hours: HourCounts,
   average: Concentration?,  // none if the day has too few valid hours
   at_least: Concentration,  // what the valid hours prove, however few they are
+  // The band that stuck or uncounted hours point to, or the cleanest if there are none. It proves
+  // nothing, so it's never one to publish.
+  suspected_band: Size = 0,
 }
 
 pub fn first_hour(date: time.Date) -> Hour {
@@ -165,6 +168,55 @@ fn highest_lower_bound(
   highest
 }
 
+fn stuck_window(series: Series, date: time.Date) -> Window {
+  claim result.hours == stuck_hours_in(series, first_hour(date), last_hour(date) + 1)
+  claim result.total.units == stuck_total_in(series, first_hour(date), last_hour(date) + 1)
+  claim 0 <= result.hours <= 24 and 0 <= result.total.units <= result.hours * 1_000_000_000_000
+
+  var total: Thousandths = 0, hours = 0
+  for hour in first_hour(date)..last_hour(date) + 1 {
+    some(:stuck(concentration)) = series.hours.get(hour) else continue
+    total += concentration
+    hours += 1
+  }
+
+  Window { total, hours }
+}
+
+fn band_of_mean(pollutant: Pollutant, total: Thousandths, hours: Int) -> Size {
+  require 0 < hours, 0 <= total.units <= hours * 1_000_000_000_000
+
+  claim result < pollutant.breakpoints.size
+  claim every band in 0..pollutant.breakpoints.size - 1 {
+    (result > band) == (total.units > pollutant.breakpoints[band].units * hours)
+  }
+
+  band_of(pollutant.breakpoints, total.div(hours, :ceiling))
+}
+
+// The two means are taken separately, so that a sensor frozen low can't dilute dirty valid hours.
+fn suspected_band(pollutant: Pollutant, series: Series, date: time.Date, is_counted: Bool) -> Size {
+  proved require is_counted == has_enough_hours(pollutant, series, date)
+
+  claim every band: Size {
+    (result > band) == may_be_above(pollutant, series, date, band)
+  }
+
+  valid = averages.window(series, last_hour(date), 24)
+  stuck = stuck_window(series, date)
+  var worst: Size = 0
+  if not is_counted and valid.hours > 0 {
+    worst = band_of_mean(pollutant, valid.total, valid.hours)
+  }
+
+  if stuck.hours > 0 {
+    worst =
+      max(worst, band_of_mean(pollutant, valid.total + stuck.total, valid.hours + stuck.hours))
+  }
+
+  worst
+}
+
 pub fn Evidence.new(pollutant: Pollutant, series: Series, date: time.Date) -> Evidence {
   claim never panics
   claim terminates
@@ -199,12 +251,23 @@ pub fn Evidence.new(pollutant: Pollutant, series: Series, date: time.Date) -> Ev
         < total_in(series, last, pollutant.average_hours)
   }
 
+  claim every band: Size {
+    (result.suspected_band > band) == may_be_above(pollutant, series, date, band)
+  }
+
   hours = count_hours(series, date)
   (from, to) = (first_end(pollutant, date), last_hour(date) + 1)
   is_complete = hours.valid >= pollutant.min_hours_per_day
+  average = if is_complete { highest_average(pollutant, series, from, to) } else { none }
+  is_counted = average is not none
   Evidence {
     hours,
-    average: if is_complete { highest_average(pollutant, series, from, to) } else { none },
+    average,
     at_least: highest_lower_bound(pollutant, series, from, to),
+    suspected_band: if hours.stuck > 0 or (not is_counted and hours.valid > 0) {
+      suspected_band(pollutant, series, date, is_counted)
+    } else {
+      0
+    },
   }
 }

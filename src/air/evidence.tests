@@ -47,3 +47,14 @@ test "each hour of the day is accounted for" {
   expect Evidence(pm25(), series, date("1969-12-31")).hours
     == HourCounts { valid: 18, stuck: 2, impossible: 1, missing: 3 }
 }
+
+test "suspicion goes by the day's own 24 hours, whatever the averaging period" {
+  day = date("1970-01-01")
+  var series = series_from(0, hours_of(16, 50))
+  for hour in 16..24 { series.hours[hour] = :stuck(200) }
+  for hour in [-1, 24] { series.hours[hour] = :stuck(2000) }
+  expect Evidence(ozone(), series, day).suspected_band == 1
+
+  series.hours[0] = :valid(50.001)
+  expect Evidence(ozone(), series, day).suspected_band == 2
+}

@@ -107,7 +107,7 @@ fn random_world(seed: u64) -> World {
   }
 }
 
-type Outcome = valid(Int) | stuck | impossible | missing
+type Outcome = valid(Int) | stuck(Int) | impossible | missing
 
 fn outcome(rule: Rule, sensor: Sensor, hour: Int) -> Outcome {
   value = sensor.readings[hour] else return :missing
@@ -125,13 +125,14 @@ fn outcome(rule: Rule, sensor: Sensor, hour: Int) -> Outcome {
     }
   }
 
-  if repeats >= rule.stuck_hours { return :stuck }
   factor = sensor.factors[..hour / 24 + 2].filter_map(each => each).last() else one
-  :valid((value * factor).ceil_div(one * 1000))
+  calibrated = (value * factor).ceil_div(one * 1000)
+  if repeats >= rule.stuck_hours { :stuck(calibrated) } else { :valid(calibrated) }
 }
 
-// `least` is the least that the day's average could be.
-data Figures { hours: HourCounts, average: Int?, least: Int }
+// `least` is the least that the day's average could be, and `doubts` has the means that keep a day
+// from being within the limit if they're over it.
+data Figures { hours: HourCounts, average: Int?, least: Int, doubts: List<Int> }
 
 fn day_figures(rule: Rule, sensor: Sensor, day: Int) -> Figures {
   outcomes = List.filled_by(day * 24 + 24, hour => outcome(rule, sensor, hour))
@@ -147,16 +148,21 @@ fn day_figures(rule: Rule, sensor: Sensor, day: Int) -> Figures {
   today = outcomes.last_items(24)
   hours = HourCounts {
     valid: today.count(each => each is :valid(_)),
-    stuck: today.count(each => each is :stuck),
+    stuck: today.count(each => each is :stuck(_)),
     impossible: today.count(each => each is :impossible),
     missing: today.count(each => each is :missing),
   }
 
-  Figures {
-    hours,
-    average: if hours.valid < rule.min_per_day { none } else { averages.max() },
-    least,
+  average = if hours.valid < rule.min_per_day { none } else { averages.max() }
+  valid = today.filter_map(each => if each is :valid(value) { value } else { none })
+  stuck = today.filter_map(each => if each is :stuck(value) { value } else { none })
+  var doubts = List<Int>()
+  if average is none and valid.size > 0 { doubts.push(valid.sum().ceil_div(valid.size)) }
+  if stuck.size > 0 {
+    doubts.push((valid + stuck).sum().ceil_div(valid.size + stuck.size))
   }
+
+  Figures { hours, average, least, doubts }
 }
 
 fn band(rule: Rule, value: Int) -> Int { rule.breakpoints[..2].count(top => value > top * 1000) }
@@ -196,6 +202,12 @@ fn expected_day(world: World, sensors: [Sensor], day: Int) -> Day {
   (culprit, proven_band, _) = highest(world.rules, figures.map(each => some(each.least)))
   if proven_band > worst.1 {
     return Day { hours, averages, shortfall: :worse_than_counted(culprit, proven_band) }
+  }
+
+  for i, rule in world.rules {
+    if worst.1 <= world.limit and figures[i].doubts.any(mean => band(rule, mean) > world.limit) {
+      return Day { hours, averages, shortfall: :may_be_over(i) }
+    }
   }
 
   var cuts = List<(Int, Int, Int, Bool)>()
@@ -320,13 +332,14 @@ fn check_world(seed: u64) -> List<Day> {
 test "bulletins and tallies match the model" {
   set_time_limit(120s)
   var seen = List<Day>()
-  for seed in 0..500 { seen.append(check_world(u64(seed))) }
+  for seed in 0..800 { seen.append(check_world(u64(seed))) }
 
   // The worlds are varied enough to mean something.
   for standing in Standing.all { expect seen.count(day => day.standing == standing) >= 100 }
   expect seen.count(day => day.shortfall is some(:too_few_pollutants(_))) >= 50
   expect seen.count(day => day.shortfall is some(:no_required_pollutant)) >= 50
   expect seen.count(day => day.shortfall is some(:worse_than_counted(_, _))) >= 50
+  expect seen.count(day => day.shortfall is some(:may_be_over(_))) >= 50
   expect seen.count(day => day.cuts.any(cut => cut.3)) >= 50
 }
 

@@ -2,6 +2,7 @@
 import time
 import ./evidence { Evidence, has_enough_hours, may_be_above }
 import ./reductions { Reduction, is_clean_enough, is_exact, lists_each_once }
+import ./scale
 import ./series { Series }
 import ./standard { Standard }
 import ./verdict { Rating, Verdict }
@@ -35,6 +36,11 @@ fn Monitor.weigh(self, date: time.Date) -> List<Evidence> {
 
   claim every i in 0..result.size {
     (result[i].average is not none) == has_enough_hours(@rules.pollutants[i], @series[i], date)
+  }
+
+  claim every i in 0..result.size {
+    (result[i].suspected_band > @rules.limit_band())
+      == may_be_above(@rules.pollutants[i], @series[i], date, @rules.limit_band())
   }
 
   var found = List<Evidence>()
@@ -145,5 +151,22 @@ pub proof fn cuts_reach_a_cleaner_band(station: Monitor, date: time.Date, later:
       and top.band > 0
       and verdict.judge(station.rules, later) is :published(next) {
     next.band < top.band
+  }
+
+  // The pollutant that now sets the band was either clean enough already, or has been cut.
+  if day.verdict is :published(top)
+      and top.band > 0
+      and verdict.judge(station.rules, later) is :published(next)
+      and later[next.pollutant].average is some(average) {
+    breakpoints = station.rules.pollutants[next.pollutant].breakpoints
+    prove scale.is_in_band(breakpoints, average, next.band)
+    prove average <= breakpoints[top.band - 1] by {
+      cases is_clean_enough(
+        station.rules,
+        next.pollutant,
+        day.evidence[next.pollutant],
+        top.band - 1,
+      )
+    }
   }
 }

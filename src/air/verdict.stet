@@ -11,6 +11,9 @@ pub type Shortfall =
   // The hours that were too few to count put this pollutant in a worse band than the rest would
   // give.
   | worse_than_counted(pollutant: Size, band: Size)
+  // The band would be within the limit, but this pollutant's stuck or uncounted hours say
+  // otherwise.
+  | may_be_over(pollutant: Size)
 
 pub type Verdict = published(worst: Rating) | withheld(Shortfall)
 
@@ -147,6 +150,11 @@ pub fn judge(rules: Standard, evidence: [Evidence]) -> Verdict {
     }
   }
 
+  // A band within the limit is never published against stuck or uncounted hours.
+  claim if result is :published(top) and top.band <= rules.limit_band() {
+    every each in evidence { each.suspected_band <= rules.limit_band() }
+  }
+
   // A band is only withheld for a true reason.
   claim if result is :withheld(:too_few_pollutants(_) | :no_required_pollutant) {
     not has_enough_pollutants(rules, evidence)
@@ -170,6 +178,19 @@ pub fn judge(rules: Standard, evidence: [Evidence]) -> Verdict {
       }
   }
 
+  claim if result is :withheld(:may_be_over(suspect)) {
+    suspect < evidence.size
+      and evidence[suspect].suspected_band > rules.limit_band()
+      and every i in 0..suspect { evidence[i].suspected_band <= rules.limit_band() }
+  }
+
+  // Suspicion never withholds a band over the limit, or takes the place of another reason.
+  claim if result is :withheld(:may_be_over(_)) {
+    has_enough_pollutants(rules, evidence)
+      and worst_of(rules, evidence.map(each => each.average)) is some(top)
+      and floor_of(rules, evidence).band <= top.band <= rules.limit_band()
+  }
+
   counted = evidence.count(each => each.average is not none)
   if counted < rules.min_pollutants { return :withheld(:too_few_pollutants(counted)) }
   if not has_required_pollutant(rules, evidence) { return :withheld(:no_required_pollutant) }
@@ -179,6 +200,12 @@ pub fn judge(rules: Standard, evidence: [Evidence]) -> Verdict {
   proven = floor_of(rules, evidence)
   if proven.band > worst.band {
     return :withheld(:worse_than_counted(proven.pollutant, proven.band))
+  }
+
+  limit = rules.limit_band()
+  if worst.band <= limit
+      and evidence.find_where(each => each.suspected_band > limit) is some(suspect) {
+    return :withheld(:may_be_over(suspect))
   }
 
   :published(worst)

@@ -27,6 +27,10 @@ fn shortfall_text(rules: Standard, shortfall: Shortfall) -> Text {
       culprit = rules.pollutants[pollutant].name
       "{culprit} is at least {rules.bands[band].name}, but on too few valid hours to set the band."
     }
+    :may_be_over(pollutant) => {
+      suspect = rules.pollutants[pollutant].name
+      "{suspect} may be over the limit, on hours that are stuck or too few to count."
+    }
   }
 }
 
