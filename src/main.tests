@@ -303,3 +303,62 @@ test "stuck hours are calibrated, and a mean on the breakpoint isn't over" with 
       """)
   })
 }
+
+test "a day is still over the limit when its worst pollutant has too few hours" with scenarios {
+  with_example(() => {
+    write_particle_standard(1)
+    write_particles([Particles { monitor: "Okhla", pm25: about(15, 400), pm10: about(24, 200) }])
+    expect run_command("rules hours") == printed("""
+      Okhla, 2026-11-01: over the limit, but the evidence is too thin to publish a band
+        PM2.5 is at least Very Poor, but on too few valid hours to set the band.
+        PM2.5 puts the day over the limit.
+        PM2.5 (15 valid hours, 9 missing): not counted, needs 16 in the day
+        PM10 (24 valid hours): 200 µg/m³, index 167
+
+      Okhla, 2026-11-01 to 2026-11-01 (1 day): 0 within the limit of Satisfactory, 1 over it, 0 unknown
+      """)
+  })
+}
+
+test "a day with too few pollutants is over exactly if its valid hours show it" with scenarios {
+  with_example(() => {
+    write_particle_standard(2)
+    write_particles([
+      Particles { monitor: "Dwarka", pm25: [], pm10: about(16, 101) },
+      Particles { monitor: "Okhla", pm25: about(12, 120) },
+      Particles { monitor: "Rohini", pm25: about(12, 121), pm10: about(12, 400) },
+      Particles { monitor: "Saket", pm25: List.filled(24, 999) },
+    ])
+    expect run_command("rules hours") == printed("""
+      Dwarka, 2026-11-01: over the limit, but the evidence is too thin to publish a band
+        Enough valid hours for 1 pollutant, and a band needs 2.
+        PM10 puts the day over the limit.
+        PM2.5 (0 valid hours, 24 missing): not counted, needs 16 in the day
+        PM10 (16 valid hours, 8 missing): 101 µg/m³, index 101
+
+      Dwarka, 2026-11-01 to 2026-11-01 (1 day): 0 within the limit of Satisfactory, 1 over it, 0 unknown
+
+      Okhla, 2026-11-01: unknown, the evidence is too thin to publish a band
+        Enough valid hours for 1 pollutant, and a band needs 2.
+        PM2.5 (12 valid hours, 12 missing): not counted, needs 16 in the day
+        PM10 (24 valid hours): 90 µg/m³, index 90
+
+      Okhla, 2026-11-01 to 2026-11-01 (1 day): 0 within the limit of Satisfactory, 0 over it, 1 unknown
+
+      Rohini, 2026-11-01: over the limit, but the evidence is too thin to publish a band
+        Enough valid hours for 0 pollutants, and a band needs 2.
+        PM10 puts the day over the limit.
+        PM2.5 (12 valid hours, 12 missing): not counted, needs 16 in the day
+        PM10 (12 valid hours, 12 missing): not counted, needs 16 in the day
+
+      Rohini, 2026-11-01 to 2026-11-01 (1 day): 0 within the limit of Satisfactory, 1 over it, 0 unknown
+
+      Saket, 2026-11-01: unknown, the evidence is too thin to publish a band
+        Enough valid hours for 1 pollutant, and a band needs 2.
+        PM2.5 (0 valid hours, 24 stuck): not counted, needs 16 in the day
+        PM10 (24 valid hours): 90 µg/m³, index 90
+
+      Saket, 2026-11-01 to 2026-11-01 (1 day): 0 within the limit of Satisfactory, 0 over it, 1 unknown
+      """)
+  })
+}
