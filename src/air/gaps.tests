@@ -65,3 +65,24 @@ test "a published bulletin shows all that it would if its gaps were spotless" {
 
   expect higher_indexes >= 20 and higher_figures >= 20
 }
+
+test "worse air never takes a patchy day out of the count of days over the limit" {
+  var rng = random.new(2), bands_lost = 0
+  rules = delhi()
+  day = date("2026-11-01")
+  for _ in 0..1000 {
+    var hours = rules.pollutants.map(each => patchy_day(edit rng, each.breakpoints[2]))
+    before = monitor_with(hours).bulletin(day)
+    if before.standing != :over { continue }
+
+    for edit hour in hours[rng.below(hours.size)] {
+      if hour is some(level) { hour = Concentration(level * (1 + rng.below(9))) }
+    }
+
+    after = monitor_with(hours).bulletin(day)
+    expect after.standing == :over
+    if before.verdict is :published(_) and after.verdict is :withheld(_) { bands_lost += 1 }
+  }
+
+  expect bands_lost >= 20
+}

@@ -85,6 +85,11 @@ pub fn Monitor.bulletin(self, date: time.Date) -> Bulletin {
     :withheld(_) => result.standing == :unknown
   }
 
+  // With or without a band, a day is over exactly if some pollutant is known to be.
+  claim (result.standing == :over) == any i in 0..@series.size {
+    not is_clean_enough(@rules, i, result.evidence[i], @rules.limit_band())
+  }
+
   // A day is never called within the limit while any pollutant is known to be over it.
   claim every i in 0..@series.size {
     if result.standing == :within {
