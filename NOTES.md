@@ -2,12 +2,10 @@
 
 ## Open questions
 
-- **May a band be published when a pollutant with too few hours is plainly worse?** Fifteen hours
-  of PM2.5 at 400 are too few to count, but they make a Severe day even if the other nine were
-  spotless. The completeness rules alone would publish whatever the other pollutants say. That
-  would count missing hours as clean air, so the band is withheld and the day is unknown.
-  That's so even if the complete pollutants are over the limit by themselves, so a worse reading can
-  move a day from "over" to "unknown". The alternative is to count such a day as over.
+- **May the evening before put a day over the limit?** It's taken that it may, as it already does on
+  a day with a band. An 8-hour average that ends at 01:00 is mostly the day before's, so a smoggy
+  evening can make the next day over, even if that day has no readings at all. The alternative is to
+  count a day with no band as over only on its own hours.
 - **Which rolling average stands for a day?** The spec doesn't say, so each pollutant chooses: the
   one that ends at midnight, or the highest that ends during the day.
 - **What is "the limit"?** It's taken to be a band, which the volunteers name. A day in that band or
@@ -36,6 +34,8 @@
 6. Every day is counted exactly once, as within the limit, over it or unknown.
 7. No day is within the limit while its stuck or uncounted hours say otherwise. Such a doubt only
    ever withholds a band that would be within the limit.
+8. A day counts as over exactly when some pollutant's counted average, or the figure that its
+   incomplete hours prove, is over the limit. Stuck hours prove nothing.
 
 ## Other rules
 

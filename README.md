@@ -18,10 +18,11 @@ That prints [example/report.txt](example/report.txt), from made-up readings. Her
       PM10 (24 valid hours): 296.647 µg/m³, index 247
       NO2 (23 valid hours, 1 impossible): 62.74 µg/m³, index 79
 
-    Okhla, 2026-11-03: unknown, the evidence is too thin to publish a band
+    Okhla, 2026-11-03: over the limit, but the evidence is too thin to publish a band
       Enough valid hours for 2 pollutants, and a band needs 3.
+      PM2.5 puts the day over the limit.
 
-    Okhla, 2026-11-01 to 2026-11-03 (3 days): 1 within the limit of Satisfactory, 1 over it, 1 unknown
+    Okhla, 2026-11-01 to 2026-11-03 (3 days): 1 within the limit of Satisfactory, 2 over it, 0 unknown
 
 You can give several files of readings, and `--calibration` more than once. The report runs from the
 first reading's date to the last's, unless `--from` or `--to` gives another. `--tally-only` prints
@@ -40,6 +41,11 @@ day is unknown, if any pollutant:
 These means are of the day's own 24 hours, calibrated and rounded as usual, and the bulletin names the
 first such pollutant in the standard. Readings can't tell smog from a broken sensor, so **a sensor
 frozen high makes clean days unknown.**
+
+A day without a band counts as over the limit if any pollutant is known to be, by its counted average
+or by the figure that its incomplete hours prove, which takes all the other hours as spotless. Stuck
+hours prove nothing. The bulletin names the pollutant with the highest known index, the first on a
+tie, and gives no overall index and no reductions. Any other day without a band is unknown.
 
 ## The files
 
@@ -88,7 +94,8 @@ pub fn latest_bulletins(standard_json: Str, readings_csv: Str) -> List<Text> {
 
 A sheet is added whole or not at all, and `book.add_reading` adds a single hour.
 `station.bulletin(date)` gives the verdict, the reductions and each pollutant's evidence as values.
-If you word it yourself, show its `proven_worse` beside the verdict.
+If you word it yourself, show its `proven_worse` and `put_over_by` beside the verdict, and go by its
+`standing`, since a day whose band is withheld may still be over.
 `Tally.of_period` counts days, and `averages.rolling_average` gives the average at any hour.
 
 ## What's proved
@@ -108,8 +115,8 @@ or a `Tally` as values. They don't reach the files before that, or the text afte
   is never below the lowest of them. A valid hour is that hour's reading times the factor then in
   force, rounded up. A day's counts of valid, stuck, impossible and missing hours are exact.
 - **No band is published without the required valid hours and pollutants.** Nor is one published if
-  the valid hours of any pollutant, however few, prove a worse one. It's withheld for no other
-  reason, and the reason that's given is true.
+  the valid hours of any pollutant, however few, prove a worse one. Apart from the rule on stuck or
+  uncounted hours below, it's withheld for no other reason, and the reason that's given is true.
 - **The worst pollutant sets the band.** No counted pollutant has a higher index or band than the one
   that's named, and a tie goes to the first. An index is the table's line, rounded up. It lies in its
   band's range (the last has no ceiling), and a higher concentration never scores lower. If hours that
@@ -120,8 +127,14 @@ or a `Tally` as values. They don't reach the files before that, or the text afte
   that's then published is cleaner. A cut is marked as a minimum exactly if the pollutant has no
   average, or its incomplete hours prove a higher figure. What the missing hours held is unknown, so
   such a cut may not be enough for the real air.
-- **Every day of a period is counted exactly once.** It's unknown exactly when its band is withheld,
-  and never within the limit while any pollutant is known to be over it.
+- **Every day of a period is counted exactly once.** It's over exactly when some pollutant's counted
+  average, or the figure that its valid hours prove, is over the limit. If it has no band, the
+  bulletin then holds the pollutant with the highest known index, the first on a tie. It's within the
+  limit exactly when such a band is published, and is otherwise unknown.
+- **No day is within the limit while its stuck or uncounted hours say otherwise,** by the two means
+  above. A band is withheld for that reason only if it would have been published as within the limit,
+  and the first such pollutant is the one that's named. Averages, proven figures, indexes and
+  reductions come from valid hours alone.
 - **These calls always end, and never panic:** `add_reading`, `add_calibration`, `monitors`,
   `bulletin`, `Tally.of_period` and `rolling_average`. So no claim has to assume that the code it
   calls returns.

@@ -20,8 +20,9 @@ Okhla, 2026-11-02: Very Poor (index 310), set by PM2.5, over the limit
   CO (23 valid hours, 1 missing): 2.236 mg/m³, index 103
   O3 (0 valid hours, 24 missing): not counted, needs 16 in the day
 
-Okhla, 2026-11-03: unknown, the evidence is too thin to publish a band
+Okhla, 2026-11-03: over the limit, but the evidence is too thin to publish a band
   Enough valid hours for 2 pollutants, and a band needs 3.
+  PM2.5 puts the day over the limit.
   PM2.5 (11 valid hours, 13 missing): not counted, needs 16 in the day
   PM10 (0 valid hours, 24 stuck): not counted, needs 16 in the day
   NO2 (24 valid hours): 70.717 µg/m³, index 89
@@ -29,4 +30,4 @@ Okhla, 2026-11-03: unknown, the evidence is too thin to publish a band
   CO (24 valid hours): 2.797 mg/m³, index 110
   O3 (0 valid hours, 24 missing): not counted, needs 16 in the day
 
-Okhla, 2026-11-01 to 2026-11-03 (3 days): 1 within the limit of Satisfactory, 1 over it, 1 unknown
+Okhla, 2026-11-01 to 2026-11-03 (3 days): 1 within the limit of Satisfactory, 2 over it, 0 unknown

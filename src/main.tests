@@ -75,7 +75,7 @@ test "each monitor gets the report that it would get alone, in order of name" wi
     rows = text.lines().filter(row => not row.contains(",PM2.5,") and not row.contains(",CO,"))
     write_file("dwarka", rows.join("\n"))
     alone = run_command("rules dwarka").stdout
-    expect alone.ends_with("0 over it, 3 unknown\n")
+    expect alone.ends_with("1 over it, 2 unknown\n")
     expect run_command("rules hours dwarka --calibration factors")
       == CommandResult { stdout: "{alone}\n{report.utf8_lossy()}" }
   })
@@ -84,9 +84,11 @@ test "each monitor gets the report that it would get alone, in order of name" wi
 test "the period may be narrower or wider than the readings" with scenarios {
   with_example(() => {
     expect run_command("rules hours --tally-only --from 2026-11-02")
-      == tallied("2026-11-02 to 2026-11-03 (2 days)", 0, 1, 1)
+      == tallied("2026-11-02 to 2026-11-03 (2 days)", 0, 2, 0)
+
+    // The CO on the evening of the 3rd puts the first average of the 4th over the limit too.
     expect run_command("rules hours --tally-only --to 2026-11-30")
-      == tallied("2026-11-01 to 2026-11-30 (30 days)", 1, 1, 28)
+      == tallied("2026-11-01 to 2026-11-30 (30 days)", 1, 3, 26)
     expect run_command(
       "rules empty --calibration factors --tally-only --from 2026-11-01 --to 2026-11-01"
     ) == tallied("2026-11-01 to 2026-11-01 (1 day)", 0, 0, 1)

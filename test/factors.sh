@@ -25,8 +25,9 @@ without=$((middle - start))
 with=$(($(date +%s) - middle))
 
 # Tripled CO is over the limit on each even day and the morning after it. That leaves the first of
-# each month, apart from the fifteen that follow a 28 February.
+# each month, apart from the fifteen that follow a 28 February. The 224 silent 29ths are over too,
+# since their first averages begin on the 28th.
 grep -qF '6720 within the limit of Satisfactory, 0 over it' plain || { cat plain; exit 1; }
-grep -qF '225 within the limit of Satisfactory, 6495 over it' calibrated || { cat calibrated; exit 1; }
+grep -qF '225 within the limit of Satisfactory, 6719 over it' calibrated || { cat calibrated; exit 1; }
 
 [ "$with" -le $((3 * without + 6)) ] || { echo "took $with s with factors, and $without s without"; exit 1; }

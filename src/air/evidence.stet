@@ -17,6 +17,9 @@ pub data Evidence {
   suspected_band: Size = 0,
 }
 
+// The highest figure that the valid hours give, by the average or by what they prove.
+pub fn Evidence.highest_known(self) -> Concentration { max(@at_least, @average else 0) }
+
 pub fn first_hour(date: time.Date) -> Hour {
   claim result == 24 * date.day_number()
 

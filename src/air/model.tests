@@ -52,6 +52,7 @@ data Day {
   shortfall: Shortfall? = none,
   cuts: List<(Int, Int, Int, Bool)> = [],
   standing: Standing = :unknown,
+  put_over_by: Int? = none,
 }
 
 fn random_rule(edit rng: random.Rng) -> Rule {
@@ -186,22 +187,35 @@ fn highest(rules: [Rule], values: [Int?]) -> (Int, Int, Int) {
   ranked.sorted_by(rating => -rating.2)[0]
 }
 
+fn day_without_band(world: World, figures: [Figures], shortfall: Shortfall) -> Day {
+  (hours, averages) = (figures.map(each => each.hours), figures.map(each => each.average))
+  over = List.filled_by(
+    3,
+    i => [figures[i].average, some(figures[i].least)]
+      .filter_map(each => each)
+      .filter(value => band(world.rules[i], value) > world.limit)
+      .max(),
+  )
+  if over.all(value => value is none) { return Day { hours, averages, shortfall } }
+  Day { hours, averages, shortfall, standing: :over, put_over_by: highest(world.rules, over).0 }
+}
+
 fn expected_day(world: World, sensors: [Sensor], day: Int) -> Day {
   figures = List.filled_by(3, i => day_figures(world.rules[i], sensors[i], day))
   (hours, averages) = (figures.map(each => each.hours), figures.map(each => each.average))
   counted = averages.count(average => average is not none)
   if counted < world.min_pollutants {
-    return Day { hours, averages, shortfall: :too_few_pollutants(counted) }
+    return day_without_band(world, figures, :too_few_pollutants(counted))
   }
 
   if world.needs_first and averages[0] is none {
-    return Day { hours, averages, shortfall: :no_required_pollutant }
+    return day_without_band(world, figures, :no_required_pollutant)
   }
 
   worst = highest(world.rules, averages)
   (culprit, proven_band, _) = highest(world.rules, figures.map(each => some(each.least)))
   if proven_band > worst.1 {
-    return Day { hours, averages, shortfall: :worse_than_counted(culprit, proven_band) }
+    return day_without_band(world, figures, :worse_than_counted(culprit, proven_band))
   }
 
   for i, rule in world.rules {
@@ -301,6 +315,7 @@ fn actual_day(day: Bulletin) -> Day {
       cut => (Int(cut.pollutant), cut.from.units, cut.to.units, cut.is_lower_bound)
     ),
     standing: day.standing,
+    put_over_by: day.put_over_by,
   }
 }
 
@@ -340,6 +355,7 @@ test "bulletins and tallies match the model" {
   expect seen.count(day => day.shortfall is some(:no_required_pollutant)) >= 50
   expect seen.count(day => day.shortfall is some(:worse_than_counted(_, _))) >= 50
   expect seen.count(day => day.shortfall is some(:may_be_over(_))) >= 50
+  expect seen.count(day => day.put_over_by is not none) >= 50
   expect seen.count(day => day.cuts.any(cut => cut.3)) >= 50
 }
 

@@ -22,6 +22,7 @@ pub type Bulletin {
   // wherever the verdict is shown, or the gaps would pass for cleaner than clean air.
   pub readonly proven_worse: Rating?,
   pub readonly standing: Standing,
+  pub readonly put_over_by: Size?,  // the pollutant that puts a day with no band over the limit
   pub readonly reductions: List<Reduction>,  // to reach the next cleaner band, if there is one
 }
 
@@ -82,7 +83,14 @@ pub fn Monitor.bulletin(self, date: time.Date) -> Bulletin {
   claim match result.verdict {
     :published(top) => result.standing
       == if top.band <= @rules.limit_band() { :within } else { :over }
-    :withheld(_) => result.standing == :unknown
+    :withheld(:may_be_over(_)) => result.standing == :unknown
+    :withheld(_) => result.standing != :within
+  }
+
+  claim (result.put_over_by is not none)
+    == (result.verdict is :withheld(_) and result.standing == :over)
+  claim if result.put_over_by is some(culprit) {
+    culprit == verdict.worst_known(@rules, result.evidence).pollutant
   }
 
   // With or without a band, a day is over exactly if some pollutant is known to be.
@@ -119,13 +127,18 @@ pub fn Monitor.bulletin(self, date: time.Date) -> Bulletin {
 
   found = @weigh(date)
   judged = verdict.judge(@rules, found)
-  :published(worst) = judged else return Bulletin {
-    date,
-    evidence: found,
-    verdict: judged,
-    proven_worse: none,
-    standing: :unknown,
-    reductions: [],
+  :published(worst) = judged else {
+    known = verdict.worst_known(@rules, found)
+    is_over = known.band > @rules.limit_band()
+    return Bulletin {
+      date,
+      evidence: found,
+      verdict: judged,
+      proven_worse: none,
+      standing: if is_over { :over } else { :unknown },
+      put_over_by: if is_over { known.pollutant } else { none },
+      reductions: [],
+    }
   }
 
   cuts = if worst.band == 0 {
@@ -137,7 +150,15 @@ pub fn Monitor.bulletin(self, date: time.Date) -> Bulletin {
   standing: Standing = if worst.band <= @rules.limit_band() { :within } else { :over }
   floor = verdict.floor_of(@rules, found)
   proven_worse = if floor.index > worst.index { floor } else { none }
-  Bulletin { date, evidence: found, verdict: judged, proven_worse, standing, reductions: cuts }
+  Bulletin {
+    date,
+    evidence: found,
+    verdict: judged,
+    proven_worse,
+    standing,
+    put_over_by: none,
+    reductions: cuts,
+  }
 }
 
 // If every cut in a bulletin is made and no pollutant rises, the day is in a cleaner band.

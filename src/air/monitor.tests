@@ -40,5 +40,18 @@ test "a day past the end of the table aims for the band below the last" {
 test "a sensor that dies during a smog doesn't leave a clean day" {
   day = bulletin_for(hours_of(15, 401))
   expect day.verdict == :withheld(:worse_than_counted(0, 5))
-  expect day.standing == :unknown and day.reductions.is_empty()
+  expect day.standing == :over and day.reductions.is_empty()
+}
+
+test "the highest known index puts a day with no band over, and a tie goes to the first" {
+  day = date("2026-11-01")
+  expect monitor_with([hours_of(12, 180), hours_of(24, 250)]).bulletin(day).put_over_by == 0
+  expect monitor_with([hours_of(12, 180), hours_of(24, 251)]).bulletin(day).put_over_by == 1
+}
+
+test "a silent day is over if the evening before would put even a spotless one over" {
+  evening = hours_of(17, none) + hours_of(7, 200)
+  station = monitor_with([[], [], [], [], [], evening + hours_of(each(0, 24), 0)])
+  expect station.bulletin(date("2026-11-02")).standing == :over
+  expect station.bulletin(date("2026-11-03")).standing == :unknown
 }

@@ -71,7 +71,7 @@ pub fn to_reach(rules: Standard, evidence: [Evidence], target: Size) -> List<Red
 
   var cuts = List<Reduction>()
   for pollutant, each in evidence {
-    from = max(each.at_least, each.average else 0)
+    from = each.highest_known()
     to = rules.pollutants[pollutant].breakpoints[target]
     if from > to {
       cuts.push(Reduction { pollutant, from, to, is_lower_bound: each.average != from })

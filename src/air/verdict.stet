@@ -117,6 +117,32 @@ pub fn floor_of(rules: Standard, evidence: [Evidence]) -> Rating {
     else panic("there's at least one pollutant")
 }
 
+// Whether this pollutant has the highest index that's known, and is the first that does.
+pub spec fn is_worst_known(rules: Standard, evidence: [Evidence], worst: Rating) -> Bool {
+  require evidence.size == rules.pollutants.size
+
+  worst.pollutant < evidence.size and every i in 0..evidence.size {
+    known = rate(rules, i, max(evidence[i].at_least, evidence[i].average else 0))
+    known.index <= worst.index
+      and known.band <= worst.band
+      and (i != worst.pollutant or known == worst)
+      and (i >= worst.pollutant or known.index < worst.index)
+  }
+}
+
+// The highest rating that the valid hours give, whether or not they're enough for a band.
+pub fn worst_known(rules: Standard, evidence: [Evidence]) -> Rating {
+  require evidence.size == rules.pollutants.size
+
+  claim never panics
+  claim terminates
+
+  claim is_worst_known(rules, evidence, result)
+
+  worst_of(rules, evidence.map(each => some(each.highest_known())))
+    else panic("there's at least one pollutant")
+}
+
 // `evidence` has an entry for each of the standard's pollutants, in order.
 pub fn judge(rules: Standard, evidence: [Evidence]) -> Verdict {
   require evidence.size == rules.pollutants.size

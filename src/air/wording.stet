@@ -90,8 +90,12 @@ pub fn bulletin_text(station: Monitor, date: time.Date) -> Text {
       }
     }
     :withheld(shortfall) => {
-      text += "{standing_text(day.standing)}, the evidence is too thin to publish a band\n"
+      contrast = if day.standing == :over { "but " } else { "" }
+      text += "{standing_text(day.standing)}, {contrast}the evidence is too thin to publish a band\n"
       text += "  {shortfall_text(rules, shortfall)}\n"
+      if day.put_over_by is some(culprit) {
+        text += "  {rules.pollutants[culprit].name} puts the day over the limit.\n"
+      }
     }
   }
 

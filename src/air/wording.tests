@@ -91,7 +91,7 @@ test "the reasons and the limit are worded from the standard in use" {
   station.rules.min_pollutants = 4
   station.rules.pollutants[4].min_hours_per_day = 5
   expect lines_for(station)[1] == "  Enough valid hours for 3 pollutants, and a band needs 4."
-  expect lines_for(station)[6]
+  expect lines_for(station)[7]
     == "  CO (5 valid hours, 19 missing): not counted, needs 6 in a period of 8"
 
   station.rules.limit = "Poor"
