@@ -364,3 +364,19 @@ test "a day with too few pollutants is over exactly if its valid hours show it" 
       """)
   })
 }
+
+test "two ditto marks get a sheet refused, and don't hide the rows between them" with scenarios {
+  with_example(() => {
+    write_file(
+      "hours",
+      [
+        `monitor,time,pollutant,value,note`,
+        `Okhla,2026-11-01 00:00,PM2.5,50,smoke`,
+        `Okhla,2026-11-01 01:00,PM2.5,300,"`,
+        `Okhla,2026-11-01 02:00,PM2.5,310,"`,
+      ].join("\n") + "\n",
+    )
+    expect run_command("rules hours")
+      == refused(1, "hours: line 3: a cell has a line break in it, so look for a stray quote")
+  })
+}
