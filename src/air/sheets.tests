@@ -16,7 +16,10 @@ fn readings_refusal(text: Str) -> Text {
 }
 
 fn factors_refusal(rows: Str) -> Text {
-  text = "monitor,pollutant,from,factor\n{rows}"
+  factor_sheet_refusal("monitor,pollutant,from,factor\n{rows}")
+}
+
+fn factor_sheet_refusal(text: Str) -> Text {
   _ = with_calibrations(Logbook(delhi()), text) catch e { return "{e}" }
   "accepted"
 }
@@ -215,4 +218,44 @@ test "other columns make no difference, whatever they're called" (extras: List<(
   factors = widened("monitor,pollutant,from,factor", "Okhla,PM2.5,1970-01-01,2", extras)
   book = with_calibrations(with_readings(Logbook(delhi()), readings), factors)
   expect book.monitors().map(each => (each.name, each.series[0].valid_at(0))) == [("Okhla", 14)]
+}
+
+table LineBreak | bytes: Str {
+  lf            | "\n"
+  cr_lf         | "\r\n"
+  cr            | "\r"
+}
+
+// A cell's closing quote may be a second ditto mark, or one that belongs to some other cell.
+table Closing    | bytes: Str {
+  ditto          | `"`
+  quoted_note    | `"smoke"`
+  earlier_column | `",smoke`
+}
+
+type Break { row: u8, column: u8, kind: LineBreak, closing: Closing }
+
+// Returns the sheet with a line break at the end of one cell, and the refusal that it should get.
+fn broken(take lines: List<Text>, at: Break) -> (Text, Text) {
+  row = Int(at.row) % lines.size
+  var cells = lines[row].split(',').map(cell => Text(cell))
+  column = Int(at.column) % cells.size
+  cells[column] = "\"{cells[column]}{at.kind.bytes}{at.closing.bytes}"
+  lines[row] = cells.join(",")
+  (lines.join("\n"), "line {row + 1}: a cell has a line break in it, so look for a stray quote")
+}
+
+test "a line break in any cell or heading is refused, at the line where its row begins" (
+  at: Break,
+) {
+  extras = each("note,flag", "note,note")
+  reading = "Okhla,2026-11-01 13:00,CO,1,a,b"
+  (readings, reason) =
+    broken(["", "monitor,time,pollutant,value,{extras}", reading, "", ",,,,,", reading], at)
+  expect readings_refusal(readings) == reason
+
+  factor = "Okhla,CO,2026-11-01,2,a,b"
+  (factors, factors_reason) =
+    broken(["monitor,pollutant,from,factor,{extras}", factor, "", ",,,,,", factor], at)
+  expect factor_sheet_refusal(factors) == factors_reason
 }
