@@ -16,9 +16,6 @@
 - **Should each hour be rounded up before it's averaged?** It is, to three places, so hours of 59.9995
   and 60.0005 in turn are over a breakpoint of 60. That could matter in a small unit such as ppm. The
   alternative is to round only the average.
-- **Should a line break in an ignored cell be refused?** CSV allows one between quotes. So two lone
-  ditto marks, typed by hand in a column of notes, hide the rows after the first, up to and including
-  that of the second. Those hours are missing.
 - **Should other projects be able to build a `Monitor` or a `Series` by hand?** Any caller can, and
   that skips the screening. The alternative is to let only a `Logbook` make them.
 
@@ -50,6 +47,7 @@
   hold.
 - Names of monitors and pollutants have to match exactly, apart from spaces around a CSV cell.
   Column names may be in any case, and other columns are ignored, even if their names repeat.
+- A lone carriage return in a cell is a line break too.
 - Readings are screened before they're calibrated. A missing or impossible hour doesn't end a stuck
   run, so later readings can show that an earlier day's were stuck, and change its bulletin.
 - Readings are kept to six decimal places. Calibrated values and averages are rounded up to three,

@@ -57,6 +57,10 @@ average, and give `--from`.
 **Calibration** is CSV with the columns `monitor,pollutant,from,factor`. A reading is multiplied by
 the latest factor whose `from` date has come, or by 1 if there's none.
 
+Either kind of sheet is refused if any cell or heading has a line break in it, even in a column that's
+ignored, since two stray quotes would otherwise hide the rows between them. The message gives the
+line where that row begins.
+
 **The standard** is JSON. [example/standard.json](example/standard.json) is modeled on India's
 National Air Quality Index. Its possible ranges, stuck hours and last breakpoints are only
 illustrations, so check the whole file before you publish from it.
@@ -153,8 +157,8 @@ discarding don't cover one that a caller builds by hand.
 
 ## What's only tested
 
-- Reading JSON and CSV, including times, numbers, blanks and extra columns, and which message a
-  refusal gives.
+- Reading JSON and CSV, including times, numbers, blanks, extra columns and line breaks in cells,
+  and which message a refusal gives.
 - The wording, including naming the pollutant, saying "at least" and warning of a higher index. It's
   compared with the same days' bulletins once their gaps are filled with zeros.
 - The command: merging its files, choosing the period, printing each monitor under its own name, and

@@ -44,13 +44,38 @@ fn parse_reading(text: Str) -> Reading? {
   }
 }
 
+const line_breaks = ascii_set("\r\n")
+
+// CSV allows a line break between quotes, but then two ditto marks would hide the rows between
+// them.
+fn refuse_line_breaks(rows: csv.Reader) {
+  if rows.row.any(cell => cell.bytes.find_in(line_breaks) is not none) {
+    fail BadRow {
+      line: rows.line,
+      reason: "a cell has a line break in it, so look for a stray quote",
+    }
+  }
+}
+
+// A stray quote can also make the reader fail, many lines later, so that's reported first.
+fn next_row(edit rows: csv.Reader) -> Bool {
+  has_row = rows.next() catch e {
+    refuse_line_breaks(rows)
+    if e.kind != :unclosed_quote { fail e }
+    fail BadRow { line: rows.line, reason: "a quote isn't closed, so look for a stray quote" }
+  }
+
+  if has_row { refuse_line_breaks(rows) }
+  has_row
+}
+
 fn column_name(heading: Str) -> Text { heading.trim().lower_ascii() }
 
 // The CSV reader refuses a repeated heading unless it's empty, so this empties the repeats of a
 // column that's ignored. One of `columns` may not repeat, since either could be the one meant.
 fn without_ignored_repeats(text: Str, columns: [Text]) -> Text {
   var headings = csv.reader(text, ','), seen = Set<Text>(), changes = List<csv.Change>()
-  if not headings.next() { return text }
+  if not next_row(edit headings) { return text }
   for i, heading in headings.row {
     name = column_name(heading)
     if seen.has(name) and not columns.has(name) { changes.push(:set(headings.row_number, i, "")) }
@@ -58,9 +83,19 @@ fn without_ignored_repeats(text: Str, columns: [Text]) -> Text {
   }
 
   if changes.is_empty() { return text }
-  csv.with_changes(text, csv.Writer.for_programs(','), changes) catch csv.MissingRow(_) {
+
+  // The rows below the headings are set aside, so that their mistakes are left to `next_row`.
+  var body = text
+  for _ in 0..headings.line { body = body.cut('\n').1 else "" }
+  top = csv.with_changes(
+    text.trim_suffix(body),
+    csv.Writer.for_programs(','),
+    changes,
+  ) catch csv.MissingRow(_) {
     panic("the row of headings was just read")
   }
+
+  top + body
 }
 
 // Column names are checked first, so that the wrong file is refused even if it has no rows.
@@ -81,7 +116,7 @@ pub fn with_readings(take book: Logbook, text: Str) -> Logbook {
   columns = csv.column_names<ReadingRow>()
   sheet = without_ignored_repeats(text, columns)
   var rows = open_sheet(sheet, columns)
-  while rows.next() {
+  while next_row(edit rows) {
     if rows.row.all(cell => cell.is_blank()) { continue }
     row = rows.decode<ReadingRow>(csv.RecordOptions { trim_cells: true })
     (date, hour) = parse_hour(row.time) else fail BadRow {
@@ -108,7 +143,7 @@ pub fn with_calibrations(take book: Logbook, text: Str) -> Logbook {
   columns = csv.column_names<FactorRow>()
   sheet = without_ignored_repeats(text, columns)
   var rows = open_sheet(sheet, columns)
-  while rows.next() {
+  while next_row(edit rows) {
     if rows.row.all(cell => cell.is_blank()) { continue }
     row = rows.decode<FactorRow>(csv.RecordOptions { trim_cells: true })
     book.add_calibration(row.monitor, row.pollutant, row.from, row.factor) catch e {

@@ -84,7 +84,7 @@ test "a row that can't be understood is refused with its line" {
     == "line 3: PM2.5: this hour already has a different reading"
   expect readings_refusal(header + row.replace("13:00", "1pm")).starts_with("line 2: the time")
   expect readings_refusal(header + row.replace("Okhla", "")).contains("can't be blank")
-  expect readings_refusal(header + row.replace("Okhla", "\"a\nb\"")).contains("control character")
+  expect readings_refusal(header + row.replace("Okhla", "\"a\tb\"")).contains("control character")
 }
 
 test "a factor has to be above zero, or it would turn any air clean" {
@@ -197,7 +197,7 @@ table Heading | cell: Str {
   lower_flag  | " flag"
   empty       | ""
   space       | " "
-  two_lines   | "\"Note,\nif any\""
+  quoted      | "\"Note, if any\""
 }
 
 // A sheet of one row, with each extra column put in at its position.
@@ -258,4 +258,16 @@ test "a line break in any cell or heading is refused, at the line where its row 
   (factors, factors_reason) =
     broken(["monitor,pollutant,from,factor,{extras}", factor, "", ",,,,,", factor], at)
   expect factor_sheet_refusal(factors) == factors_reason
+}
+
+test "a lone ditto mark is refused at its own line" {
+  row = "Okhla,2026-11-01 13:00,CO,1"
+  expect readings_refusal("monitor,time,pollutant,value,note\n{row},a\n{row},\"\n{row},b\n")
+    == "line 3: a quote isn't closed, so look for a stray quote"
+}
+
+test "quotes that close on their own line are still read" {
+  expect readings_refusal(
+    "\u{feff}monitor,time,pollutant,value,note,\"note\"\r\n\"Okhla\",2026-11-01 13:00,CO,1,\"a, b\",\"\"\"\"\r\n"
+  ) == "accepted"
 }
