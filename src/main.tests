@@ -380,3 +380,34 @@ test "two ditto marks get a sheet refused, and don't hide the rows between them"
       == refused(1, "hours: line 3: a cell has a line break in it, so look for a stray quote")
   })
 }
+
+fn warning(monitor_name: Str) -> Text {
+  "airbands: warning: {monitor_name} has calibration factors but no readings\n"
+}
+
+test "a mistyped monitor's factor gets a warning, and the report still goes out" with scenarios {
+  with_example(() => {
+    write_particle_standard(1)
+    write_particles([Particles { monitor: "Okhla", pm25: about(24, 50) }])
+    write_file("factors", "monitor,pollutant,from,factor\nokhla,PM2.5,2026-10-01,1.5\n")
+    published = printed("""
+      Okhla, 2026-11-01: Satisfactory (index 90), set by PM10, within the limit
+        To reach Good:
+          cut PM2.5 by 20 µg/m³ (40%), to 30
+          cut PM10 by 40 µg/m³ (45%), to 50
+        PM2.5 (24 valid hours): 50 µg/m³, index 84
+        PM10 (24 valid hours): 90 µg/m³, index 90
+
+      Okhla, 2026-11-01 to 2026-11-01 (1 day): 1 within the limit of Satisfactory, 0 over it, 0 unknown
+
+      okhla, 2026-11-01: unknown, the evidence is too thin to publish a band
+        Enough valid hours for 0 pollutants, and a band needs 1.
+        PM2.5 (0 valid hours, 24 missing): not counted, needs 16 in the day
+        PM10 (0 valid hours, 24 missing): not counted, needs 16 in the day
+
+      okhla, 2026-11-01 to 2026-11-01 (1 day): 0 within the limit of Satisfactory, 0 over it, 1 unknown
+      """)
+    expect run_command("rules hours --calibration factors")
+      == CommandResult { ..published, stderr: warning("okhla") }
+  })
+}
