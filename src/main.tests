@@ -411,3 +411,45 @@ test "a mistyped monitor's factor gets a warning, and the report still goes out"
       == CommandResult { ..published, stderr: warning("okhla") }
   })
 }
+
+// These are in order of name.
+table Site    | cell: Str {
+  anand_vihar | "Anand Vihar"
+  okhla       | "Okhla"
+  mistyped    | "okhla"
+  in_hindi    | "ओखला"
+}
+
+table Entry    | path: Str  | cells: Str {
+  reading      | "hours0"   | "2026-11-01 05:00,CO,1"
+  blank        | "hours1"   | "2026-11-01 06:00,PM10,"
+  long_ago     | "hours1"   | "2020-01-01 00:00,NO2,-999"
+  factor       | "factors0" | "CO,2026-10-01,2"
+  other_factor | "factors1" | "PM2.5,2027-01-01,3"
+}
+
+test "just the monitors with factors and no row of readings get a warning, once each" (
+  entries: List<(Site, Entry)>,
+) with scenarios {
+  with_example(() => {
+    var files = Map<Text, Text>()
+    for i in 0..2 {
+      files["hours{i}"] = "monitor,time,pollutant,value\nRohini,2026-11-01 00:00,CO,1\n"
+      files["factors{i}"] = "monitor,pollutant,from,factor\n"
+    }
+
+    for (site, entry) in entries { files[entry.path] += "{site.cell},{entry.cells}\n" }
+    for path, sheet in files { write_file(path, sheet) }
+
+    unread = Site.all.filter(site => {
+      own = entries.filter(each => each.0 == site)
+      own.size > 0 and own.all(each => each.1 is :factor | :other_factor)
+    })
+
+    outcome = run_command(
+      "rules hours0 hours1 --calibration factors0 --calibration factors1 --from 2026-11-01 --tally-only"
+    )
+    expect outcome.exit_code == 0
+    expect outcome.stderr == unread.map(site => warning(site.cell)).join("")
+  })
+}
