@@ -10,9 +10,6 @@
   one that ends at midnight, or the highest that ends during the day.
 - **What is "the limit"?** It's taken to be a band, which the volunteers name. A day in that band or
   a cleaner one is within the limit.
-- **Should a factor for a monitor with no readings be refused?** It's taken to name a silent monitor.
-  So if "Okhla" is typed as "okhla" in the calibration file, Okhla is published uncalibrated, and the
-  only sign is an extra monitor with unknown days.
 - **Should each hour be rounded up before it's averaged?** It is, to three places, so hours of 59.9995
   and 60.0005 in turn are over a breakpoint of 60. That could matter in a small unit such as ppm. The
   alternative is to round only the average.
@@ -38,6 +35,8 @@
 
 - Each monitor is judged by itself, and monitors are printed in order of name. One that's named only
   in the calibration file, or only by blank readings, is reported with unknown days.
+- The warning of a monitor with factors but no readings comes before the report, and not at all if
+  the run is refused. A reading outside `--from` and `--to` is enough to prevent it.
 - A day is 24 hours from local midnight. A time with a zone, or off the hour, is refused.
 - A value that's blank, `-`, `NA`, `N/A`, `NaN`, `None` or `null`, in any case, is a missing hour. A
   number of any wild size, or `inf`, is impossible. Other text is refused.

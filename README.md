@@ -55,7 +55,9 @@ begin before the first day that you publish, so include at least the day before,
 average, and give `--from`.
 
 **Calibration** is CSV with the columns `monitor,pollutant,from,factor`. A reading is multiplied by
-the latest factor whose `from` date has come, or by 1 if there's none.
+the latest factor whose `from` date has come, or by 1 if there's none. A monitor that has factors,
+but that no row of readings names, even a blank one, may be dead or mistyped. The command warns of
+each on standard error, in order of name, and the report and the exit code stay the same.
 
 Either kind of sheet is refused if any cell or heading has a line break in it, even in a column that's
 ignored, since two stray quotes would otherwise hide the rows between them. The message gives the
@@ -101,6 +103,7 @@ A sheet is added whole or not at all, and `book.add_reading` adds a single hour.
 If you word it yourself, show its `proven_worse` and `put_over_by` beside the verdict, and go by its
 `standing`, since a day whose band is withheld may still be over.
 `Tally.of_period` counts days, and `averages.rolling_average` gives the average at any hour.
+`book.monitors_without_readings()` lists the monitors to warn of.
 
 ## What's proved
 
@@ -110,7 +113,8 @@ or a `Tally` as values. They don't reach the files before that, or the text afte
 - **A monitor holds just what was added for it.** Each reading is filed under its own monitor,
   pollutant and hour, and each factor is kept beside the earlier ones. An addition is refused exactly
   if its pollutant is unknown or it contradicts an earlier one, and then nothing changes. Each
-  monitor is listed once, in order of name.
+  monitor is listed once, in order of name. Those to warn of are exactly the ones that a factor has
+  named and no reading has.
 - **A reading is discarded exactly if it's impossible or stuck.** It's stuck if it's one of
   `stuck_hours` or more equal readings with no other possible reading between them on the clock,
   whatever order they arrived in. So a sensor that's frozen for that long is never believed, and a
@@ -161,8 +165,8 @@ discarding don't cover one that a caller builds by hand.
   and which message a refusal gives.
 - The wording, including naming the pollutant, saying "at least" and warning of a higher index. It's
   compared with the same days' bulletins once their gaps are filled with zeros.
-- The command: merging its files, choosing the period, printing each monitor under its own name, and
-  its exit codes.
+- The command: merging its files, choosing the period, printing each monitor under its own name, its
+  warnings and their order, and its exit codes.
 
 The tests also compare the library, from CSV to bulletins and tallies, with an independent model on
 800 random networks of up to three monitors, with changing factors and fractional readings. A script

@@ -78,6 +78,10 @@ fn run(options: Options) {
   monitors = book.monitors()
   if monitors.is_empty() { fail Failure.bad_data("the files name no monitor") }
   period = choose_period(options, book.period)
+  for name in book.monitors_without_readings() {
+    io.print_error("airbands: warning: {name} has calibration factors but no readings")
+  }
+
   print_report(monitors, period, options.tally_only) catch e {
     fail Failure.write_failed("the output is incomplete: {e}")
   }

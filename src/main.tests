@@ -91,7 +91,11 @@ test "the period may be narrower or wider than the readings" with scenarios {
       == tallied("2026-11-01 to 2026-11-30 (30 days)", 1, 3, 26)
     expect run_command(
       "rules empty --calibration factors --tally-only --from 2026-11-01 --to 2026-11-01"
-    ) == tallied("2026-11-01 to 2026-11-01 (1 day)", 0, 0, 1)
+    )
+      == CommandResult {
+        ..tallied("2026-11-01 to 2026-11-01 (1 day)", 0, 0, 1),
+        stderr: warning("Okhla"),
+      }
   })
 }
 

@@ -25,14 +25,21 @@ spec fn Channel.is_unambiguous(self) -> Bool { @calibrations.all_distinct(each =
 pub type Logbook {
   rules: Standard,
   channels: Map<Name, List<Channel>> = Map(),  // by monitor, and then by pollutant
+  unread: Set<Name> = Set(),                   // the monitors that only factors have named
   pub readonly period: Period? = none,         // from the first date of a reading to the last
 }
   claim every _, channels in @channels { channels.size == @rules.pollutants.size }
   claim every _, channels in @channels {
     every channel in channels { channel.is_unambiguous() }
   }
+  claim every name in @unread { @channels.has(name) }
 
 pub spec fn Logbook.has_monitor(self, name: Name) -> Bool { @channels.has(name) }
+
+// Whether any reading has named the monitor, even a blank one.
+pub spec fn Logbook.has_heard_from(self, name: Name) -> Bool {
+  @has_monitor(name) and not @unread.has(name)
+}
 
 // All that has been added for one pollutant at one monitor.
 spec fn Logbook.filed(self, name: Name, pollutant: Int) -> Channel {
@@ -82,6 +89,12 @@ pub fn Logbook.add_reading(
     }
   }
 
+  claim if succeeds {
+    every name: Name {
+      @has_heard_from(name) == (name == monitor_name or (old self).has_heard_from(name))
+    }
+  }
+
   // The reading is filed under its own monitor, pollutant and hour, and nothing else changes.
   claim if succeeds {
     every name: Name, p: Size, at: Hour {
@@ -114,6 +127,7 @@ pub fn Logbook.add_reading(
     if kept != reported { fail Refusal.conflicting_reading }
   }
 
+  _ = @unread.swap_remove(monitor_name)
   known = @period else Period { first: date, last: date }
   @period = Period { first: min(known.first, date), last: max(known.last, date) }
 }
@@ -146,6 +160,8 @@ pub fn Logbook.add_calibration(
     }
   }
 
+  claim every name: Name { @has_heard_from(name) == (old self).has_heard_from(name) }
+
   // The factor is filed under its own monitor and pollutant, and every earlier one is kept.
   claim if succeeds {
     every name: Name, p: Size, each: Calibration {
@@ -160,6 +176,7 @@ pub fn Logbook.add_calibration(
   }
 
   position = @rules.find_pollutant(pollutant) else fail Refusal.unknown_pollutant
+  is_new = not @channels.has(monitor_name)
   edit channel = @channel(monitor_name, position)
   start = first_hour(from)
   if channel.calibrations.any(other => other.from == start and other.factor != factor) {
@@ -167,6 +184,7 @@ pub fn Logbook.add_calibration(
   }
 
   channel.calibrations.push_unique(Calibration { from: start, factor })
+  if is_new { @unread.add(monitor_name) }
 }
 
 // Whether the monitor's series hold just the readings and factors that were added under its name.
@@ -204,4 +222,17 @@ pub fn Logbook.monitors(self) -> List<Monitor> {
   claim result.size == names.size and every i, name in names { @gives(name, result[i]) }
 
   @channels.keys().sorted().map(name => @monitor(name))
+}
+
+// The monitors that have factors but that no reading names, even a blank one, in order of name.
+// Each is either dead or mistyped.
+pub fn Logbook.monitors_without_readings(self) -> List<Name> {
+  claim never panics
+  claim terminates
+
+  claim every name: Name {
+    result.has(name) == (@has_monitor(name) and not @has_heard_from(name))
+  }
+
+  @unread.keys().sorted()
 }
