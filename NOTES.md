@@ -6,15 +6,6 @@
   a day with a band. An 8-hour average that ends at 01:00 is mostly the day before's, so a smoggy
   evening can make the next day over, even if that day has no readings at all. The alternative is to
   count a day with no band as over only on its own hours.
-- **Which rolling average stands for a day?** The spec doesn't say, so each pollutant chooses: the
-  one that ends at midnight, or the highest that ends during the day.
-- **What is "the limit"?** It's taken to be a band, which the volunteers name. A day in that band or
-  a cleaner one is within the limit.
-- **Should each hour be rounded up before it's averaged?** It is, to three places, so hours of 59.9995
-  and 60.0005 in turn are over a breakpoint of 60. That could matter in a small unit such as ppm. The
-  alternative is to round only the average.
-- **Should other projects be able to build a `Monitor` or a `Series` by hand?** Any caller can, and
-  that skips the screening. The alternative is to let only a `Logbook` make them.
 
 ## What must always hold
 
@@ -50,7 +41,8 @@
 - Readings are screened before they're calibrated. A missing or impossible hour doesn't end a stuck
   run, so later readings can show that an earlier day's were stuck, and change its bulletin.
 - Readings are kept to six decimal places. Calibrated values and averages are rounded up to three,
-  and indexes and percentages are rounded up to whole numbers.
+  and indexes and percentages are rounded up to whole numbers. Each hour is rounded before it's
+  averaged, so hours of 59.9995 and 60.0005 in turn are over a breakpoint of 60.
 - The index is linear between breakpoints, starting from 0. A concentration on a breakpoint is in the
   cleaner band. Past the last breakpoint, the band is the last one and the index keeps rising.
 - If pollutants tie on the whole-number index, the first in the standard is named.
