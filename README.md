@@ -138,11 +138,11 @@ or a `Tally` as values. They don't reach the files before that, or the text afte
 - **Every day of a period is counted exactly once.** It's over exactly when some pollutant's counted
   average, or the figure that its valid hours prove, is over the limit. If it has no band, the
   bulletin then holds the pollutant with the highest known index, the first on a tie. It's within the
-  limit exactly when such a band is published, and is otherwise unknown.
+  limit exactly when it has a band that is, and any other day is unknown.
 - **No day is within the limit while its stuck or uncounted hours say otherwise,** by the two means
-  above. A band is withheld for that reason only if it would have been published as within the limit,
-  and the first such pollutant is the one that's named. Averages, proven figures, indexes and
-  reductions come from valid hours alone.
+  in "Days without a band". A band is withheld for that reason only if it would have been published
+  as within the limit, and the first such pollutant is the one that's named. Averages, proven figures,
+  indexes and reductions come from valid hours alone.
 - **These calls always end, and never panic:** `add_reading`, `add_calibration`, `monitors`,
   `bulletin`, `Tally.of_period` and `rolling_average`. So no claim has to assume that the code it
   calls returns.
@@ -170,7 +170,7 @@ discarding don't cover one that a caller builds by hand.
 
 The tests also compare the library, from CSV to bulletins and tallies, with an independent model on
 800 random networks of up to three monitors, with changing factors and fractional readings. A script
-runs two million readings through the command, which takes about a second and 250 MB.
+runs two million readings through the command, which takes a second or two and 260 MB.
 
 Each average is summed afresh, so a long one is slow if `daily` is `highest`. With two pollutants
 averaged over a year, each year of a monitor takes about four seconds.
