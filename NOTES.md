@@ -2,10 +2,7 @@
 
 ## Open questions
 
-- **May the evening before put a day over the limit?** It's taken that it may, as it already does on
-  a day with a band. An 8-hour average that ends at 01:00 is mostly the day before's, so a smoggy
-  evening can make the next day over, even if that day has no readings at all. The alternative is to
-  count a day with no band as over only on its own hours.
+None.
 
 ## What must always hold
 
@@ -21,13 +18,24 @@
    ever withholds a band that would be within the limit.
 8. A day counts as over exactly when some pollutant's counted average, or the figure that its
    incomplete hours prove, is over the limit. Stuck hours prove nothing.
+9. A neighborhood's valid hour comes only from valid readings of monitors standing there in that
+   hour, and lies between their lowest and highest.
+10. Every hot spot is named and its day counted, and nothing else is.
+11. Rules 1 to 8 hold of a neighborhood's days too, on its pooled hours.
 
 ## Other rules
 
-- Each monitor is judged by itself, and monitors are printed in order of name. One that's named only
-  in the calibration file, or only by blank readings, is reported with unknown days.
-- The warning of a monitor with factors but no readings comes before the report, and not at all if
-  the run is refused. A reading outside `--from` and `--to` is enough to prevent it.
+- Without `--neighborhoods`, each monitor is judged by itself, and monitors are printed in order of
+  name. One that's named only in the calibration file, or only by blank readings, is reported with
+  unknown days.
+- With it, every neighborhood that a row names is reported, even if no monitor stands there during
+  the period, or there are no readings at all. Readings taken nowhere still set the period, and a
+  row's date never does.
+- A monitor that comes back to a neighborhood is judged on its earlier hours there too, if an average
+  reaches back that far. One that has left is no hot spot, whatever its last evening was like.
+- Warnings come before the report, and not at all if the run is refused. A reading outside `--from`
+  and `--to` is enough to prevent the warning of factors without readings, or to cause the one of
+  readings that no row of neighborhoods covers. So is a stuck or impossible reading.
 - A day is 24 hours from local midnight. A time with a zone, or off the hour, is refused.
 - A value that's blank, `-`, `NA`, `N/A`, `NaN`, `None` or `null`, in any case, is a missing hour. A
   number of any wild size, or `inf`, is impossible. Other text is refused.
@@ -35,8 +43,9 @@
   or a pollutant that isn't in the standard is refused, and then nothing is published. That holds
   across files too. Readings count as the same if they agree to six places, or are both too large to
   hold.
-- Names of monitors and pollutants have to match exactly, apart from spaces around a CSV cell.
-  Column names may be in any case, and other columns are ignored, even if their names repeat.
+- Names of monitors, neighborhoods and pollutants have to match exactly, apart from spaces around a
+  CSV cell. Column names may be in any case, and other columns are ignored, even if their names
+  repeat.
 - A lone carriage return in a cell is a line break too.
 - Readings are screened before they're calibrated. A missing or impossible hour doesn't end a stuck
   run, so later readings can show that an earlier day's were stuck, and change its bulletin.
@@ -47,8 +56,8 @@
   cleaner band. Past the last breakpoint, the band is the last one and the index keeps rising.
 - If pollutants tie on the whole-number index, the first in the standard is named.
 - If incomplete hours prove a higher index in the published band, the band stands, and the next line
-  gives that index and its pollutant. If they prove that a counted pollutant was above its highest
-  complete average, its own line says so.
+  after any hot spots gives that index and its pollutant. If they prove that a counted pollutant was
+  above its highest complete average, its own line says so.
 - A pollutant whose incomplete hours already put it above the next cleaner band gets a reduction too,
   worded "at least".
 - To keep the arithmetic exact, a standard or factor is refused beyond these bounds: a possible

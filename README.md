@@ -47,6 +47,9 @@ or by the figure that its incomplete hours prove, which takes all the other hour
 hours prove nothing. The bulletin names the pollutant with the highest known index, the first on a
 tie, and gives no overall index and no reductions. Any other day without a band is unknown.
 
+An average belongs to the day on which it ends. An 8-hour average that ends at 01:00 is mostly the day
+before's, so **the evening before may put a day over the limit,** even a day with no readings at all.
+
 ## The files
 
 **Readings** are CSV with the columns `monitor,time,pollutant,value`, in any order of rows. The time
