@@ -1,8 +1,9 @@
-// Reads the volunteers' CSV files into a logbook. Each call takes a logbook and returns one with
-// the whole sheet added, so a caller is never left with part of a sheet that was refused.
+// Reads the volunteers' CSV files into a logbook or placements. Each call takes one and returns it
+// with the whole sheet added, so a caller is never left with part of a sheet that was refused.
 import csv
 import time
 import ./logbook { Logbook }
+import ./placements { Placements }
 import ./scale { Name }
 import ./screening { Reading }
 import ./series { Factor }
@@ -16,6 +17,7 @@ pub BadRow is Shown {
 
 data ReadingRow is csv.Csv { monitor: Name, time: Text, pollutant: Text, value: Text }
 data FactorRow is csv.Csv { monitor: Name, pollutant: Text, from: time.Date, factor: Factor }
+data PlaceRow is csv.Csv { monitor: Name, neighborhood: Name?, from: time.Date }
 
 // What monitors and spreadsheets write for an hour that has no value.
 const no_value: List<Text> = ["", "-", "na", "n/a", "nan", "none", "null"]
@@ -152,4 +154,23 @@ pub fn with_calibrations(take book: Logbook, text: Str) -> Logbook {
   }
 
   book
+}
+
+// The columns are monitor, neighborhood and from. A blank neighborhood means nowhere.
+pub fn with_placements(take places: Placements, text: Str) -> Placements {
+  columns = csv.column_names<PlaceRow>()
+  sheet = without_ignored_repeats(text, columns)
+  var rows = open_sheet(sheet, columns)
+  while next_row(edit rows) {
+    if rows.row.all(cell => cell.is_blank()) { continue }
+    row = rows.decode<PlaceRow>(csv.RecordOptions { trim_cells: true })
+    places.add(row.monitor, row.neighborhood, row.from) catch _ {
+      fail BadRow {
+        line: rows.line,
+        reason: "{row.monitor}: this date already has a different neighborhood",
+      }
+    }
+  }
+
+  places
 }

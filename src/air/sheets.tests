@@ -24,6 +24,13 @@ fn factor_sheet_refusal(text: Str) -> Text {
   "accepted"
 }
 
+const places_header = "monitor,neighborhood,from\n"
+
+fn places_refusal(text: Str) -> Text {
+  _ = with_placements(Placements(), text) catch e { return "{e}" }
+  "accepted"
+}
+
 test "an hour with no value is missing, and isn't zero" {
   expect status_of(each("", " ", "-", "NA", "n/a", "NaN", "None", "null")) is none
   expect status_of("0") == :valid(0)
@@ -258,6 +265,11 @@ test "a line break in any cell or heading is refused, at the line where its row 
   (factors, factors_reason) =
     broken(["monitor,pollutant,from,factor,{extras}", factor, "", ",,,,,", factor], at)
   expect factor_sheet_refusal(factors) == factors_reason
+
+  place = "Van,Okhla,2026-11-01,a,b"
+  (places, places_reason) =
+    broken(["monitor,neighborhood,from,{extras}", place, "", ",,,,", place], at)
+  expect places_refusal(places) == places_reason
 }
 
 test "a lone ditto mark is refused at its own line" {
@@ -270,4 +282,26 @@ test "quotes that close on their own line are still read" {
   expect readings_refusal(
     "\u{feff}monitor,time,pollutant,value,note,\"note\"\r\n\"Okhla\",2026-11-01 13:00,CO,1,\"a, b\",\"\"\"\"\r\n"
   ) == "accepted"
+}
+
+test "a spreadsheet's export of neighborhoods is read, and a blank one means nowhere" {
+  places = with_placements(
+    Placements(),
+    "\u{feff}From,Note, Neighborhood,note,Monitor\r\n1970-01-01,a, ओखला ,b, Van\r\n,,,,\r\n"
+      + "1970-01-02,a,{each("", " ", "\t", `""`, `" "`)},b,Van\r\n",
+  )
+  itinerary = places.itinerary("Van")
+  expect itinerary.place_at(23) == "ओखला" and itinerary.place_at(24) is none
+}
+
+test "a row of neighborhoods that can't be understood is refused with its line" {
+  row = "Van,Okhla,2026-11-01\n"
+  expect places_refusal("monitor,from\n") == "line 1: there's no column named neighborhood"
+  expect places_refusal("monitor,neighborhood,from,From\n").contains("the same name")
+  expect places_refusal(places_header + row + row) == "accepted"
+  expect places_refusal(places_header + row + ",,\n" + row.replace("Okhla", each("okhla", "")))
+    == "line 4: Van: this date already has a different neighborhood"
+
+  mistake = each(",Okhla,2026-11-01", "Van,Okhla,", "Van,Okhla,2026-02-30", "Van,a\tb,2026-11-01")
+  expect places_refusal(places_header + mistake).ends_with(", on line 2")
 }
