@@ -23,7 +23,7 @@ data Channel { readings: Map<Hour, Reading> = Map(), calibrations: List<Calibrat
 spec fn Channel.is_unambiguous(self) -> Bool { @calibrations.all_distinct(each => each.from) }
 
 pub type Logbook {
-  rules: Standard,
+  pub readonly rules: Standard,
   channels: Map<Name, List<Channel>> = Map(),  // by monitor, and then by pollutant
   unread: Set<Name> = Set(),                   // the monitors that only factors have named
   pub readonly period: Period? = none,         // from the first date of a reading to the last
@@ -188,7 +188,7 @@ pub fn Logbook.add_calibration(
 }
 
 // Whether the monitor's series hold just the readings and factors that were added under its name.
-spec fn Logbook.gives(self, name: Name, station: Monitor) -> Bool {
+pub spec fn Logbook.gives(self, name: Name, station: Monitor) -> Bool {
   station.name == name
     and identical(station.rules, @rules)
     and every p, pollutant in @rules.pollutants {
@@ -200,13 +200,16 @@ spec fn Logbook.gives(self, name: Name, station: Monitor) -> Bool {
     }
 }
 
-fn Logbook.monitor(self, name: Name) -> Monitor {
-  require @channels.has(name)
+// If nothing was added under this name, every hour is missing.
+pub fn Logbook.monitor(self, name: Name) -> Monitor {
+  claim never panics
+  claim terminates
 
   claim @gives(name, result)
 
+  silent = List.filled(@rules.pollutants.size, Channel {})
   var all = List<Series>()
-  for i, channel in @channels[name] {
+  for i, channel in @channels.get(name) else silent {
     all.push(Series(@rules.pollutants[i], channel.readings, channel.calibrations))
   }
 

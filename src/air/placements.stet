@@ -19,6 +19,11 @@ pub spec fn stands_in(rows: Rows, neighborhood: Name, hour: Hour) -> Bool {
   }
 }
 
+// Whether any row names the neighborhood, whatever its date.
+pub spec fn names(rows: Rows, neighborhood: Name) -> Bool {
+  any _, place in rows { place == neighborhood }
+}
+
 pub type Placements { by_monitor: Map<Name, Rows> = Map() }
 
 // All that has been added for one monitor.
