@@ -4,20 +4,22 @@ import io
 import system
 import time
 import ./air/logbook { Logbook }
-import ./air/monitor { Monitor }
+import ./air/neighborhood
+import ./air/placements { Placements }
 import ./air/sheets
 import ./air/standard { Standard }
 import ./air/tally { Period }
 import ./air/wording
 
-// Prints each monitor's daily air quality bulletins, and counts its days against the limit.
+// Prints daily air quality bulletins by monitor or neighborhood, and counts days against the limit.
 data Options {
-  standard: cli.File,           // JSON with the index table and the rules
-  readings: ReadingFiles,       // CSV with the columns monitor, time, pollutant and value
-  calibration: List<cli.File>,  // CSV with the columns monitor, pollutant, from and factor
-  from: time.Date?,             // the first day, if not that of the first reading
-  to: time.Date?,               // the last day, if not that of the last reading
-  tally_only: Bool,             // print the counts without the bulletins
+  standard: cli.File,             // JSON with the index table and the rules
+  readings: ReadingFiles,         // CSV with the columns monitor, time, pollutant and value
+  calibration: List<cli.File>,    // CSV with the columns monitor, pollutant, from and factor
+  neighborhoods: List<cli.File>,  // CSV with the columns monitor, neighborhood and from
+  from: time.Date?,               // the first day, if not that of the first reading
+  to: time.Date?,                 // the last day, if not that of the last reading
+  tally_only: Bool,               // print the counts without the bulletins
 }
 
 type ReadingFiles = List<cli.File> where it.size > 0
@@ -50,6 +52,16 @@ fn load(options: Options) -> Logbook {
   book
 }
 
+fn load_placements(files: [cli.File]) -> Placements {
+  var places = Placements()
+  for file in files {
+    text = read_text(file)
+    places = sheets.with_placements(places, text) catch e { fail Failure.bad_data("{file}: {e}") }
+  }
+
+  places
+}
+
 fn choose_period(options: Options, recorded: Period?) -> Period {
   (some(first), some(last)) = (options.from else recorded?.first, options.to else recorded?.last)
     else fail Failure.bad_request("there are no readings, so give both --from and --to")
@@ -60,30 +72,60 @@ fn choose_period(options: Options, recorded: Period?) -> Period {
   Period { first, last }
 }
 
-fn print_report(monitors: [Monitor], period: Period, tally_only: Bool) {
+// A subject is a monitor or a neighborhood.
+fn print_report<Subject>(
+  subjects: [Subject],
+  period: Period,
+  tally_only: Bool,
+  bulletin_text: fn(Subject, time.Date) -> Text,
+  tally_text: fn(Subject, Period) -> Text,
+) {
   io.with_stdout(
-    add => for i, station in monitors {
+    add => for i, subject in subjects {
       if not tally_only {
         if i > 0 { add("\n") }
-        for date in period.dates() { add(wording.bulletin_text(station, date) + "\n") }
+        for date in period.dates() { add(bulletin_text(subject, date) + "\n") }
       }
 
-      add(wording.tally_text(station, period))
+      add(tally_text(subject, period))
     }
+  ) catch e {
+    fail Failure.write_failed("the output is incomplete: {e}")
+  }
+}
+
+fn warn_of_unused_factors(book: Logbook) {
+  for name in book.monitors_without_readings() {
+    io.print_error("airbands: warning: {name} has calibration factors but no readings")
+  }
+}
+
+fn report_monitors(options: Options, book: Logbook) {
+  monitors = book.monitors()
+  if monitors.is_empty() { fail Failure.bad_data("the files name no monitor") }
+  period = choose_period(options, book.period)
+  warn_of_unused_factors(book)
+  print_report(monitors, period, options.tally_only, wording.bulletin_text, wording.tally_text)
+}
+
+fn report_neighborhoods(options: Options, book: Logbook) {
+  places = load_placements(options.neighborhoods)
+  areas = neighborhood.gather(book, places)
+  if areas.is_empty() { fail Failure.bad_data("the files name no neighborhood") }
+  period = choose_period(options, book.period)
+  warn_of_unused_factors(book)
+  print_report(
+    areas, period, options.tally_only, wording.neighborhood_bulletin_text,
+    wording.neighborhood_tally_text,
   )
 }
 
 fn run(options: Options) {
   book = load(options)
-  monitors = book.monitors()
-  if monitors.is_empty() { fail Failure.bad_data("the files name no monitor") }
-  period = choose_period(options, book.period)
-  for name in book.monitors_without_readings() {
-    io.print_error("airbands: warning: {name} has calibration factors but no readings")
-  }
-
-  print_report(monitors, period, options.tally_only) catch e {
-    fail Failure.write_failed("the output is incomplete: {e}")
+  if options.neighborhoods.is_empty() {
+    report_monitors(options, book)
+  } else {
+    report_neighborhoods(options, book)
   }
 }
 

@@ -1,7 +1,8 @@
 // Bulletins and tallies as text for the public.
 import time
 import ./evidence { Evidence, HourCounts }
-import ./monitor { Monitor, Standing }
+import ./monitor { Bulletin, Monitor, Standing }
+import ./neighborhood { MonitorDay, Neighborhood }
 import ./reductions { Reduction }
 import ./scale { Concentration }
 import ./standard { Standard }
@@ -69,15 +70,15 @@ fn evidence_text(rules: Standard, position: Size, found: Evidence) -> Text {
   "{pollutant.name} ({hours_text(found.hours)}): {finding}"
 }
 
-// This and `tally_text` work out their own figures, so those are always the named monitor's.
-pub fn bulletin_text(station: Monitor, date: time.Date) -> Text {
+fn day_text(station: Monitor, day: Bulletin, hot_spots: [Text]) -> Text {
   rules = station.rules
-  day = station.bulletin(date)
+  alerts = hot_spots.map(name => "  Hot spot: {name} is over the limit.\n").join("")
   var text = "{station.name}, {day.date}: "
   match day.verdict {
     :published(worst) => {
       band = "{rules.bands[worst.band].name} (index {worst.index})"
       text += "{band}, set by {rules.pollutants[worst.pollutant].name}, {standing_text(day.standing)}\n"
+      text += alerts
       if day.proven_worse is some(floor) {
         culprit = rules.pollutants[floor.pollutant].name
         text += "  {culprit} puts the index at {floor.index} or more, but on too few valid hours to set it.\n"
@@ -92,6 +93,7 @@ pub fn bulletin_text(station: Monitor, date: time.Date) -> Text {
     :withheld(shortfall) => {
       contrast = if day.standing == :over { "but " } else { "" }
       text += "{standing_text(day.standing)}, {contrast}the evidence is too thin to publish a band\n"
+      text += alerts
       text += "  {shortfall_text(rules, shortfall)}\n"
       if day.put_over_by is some(culprit) {
         text += "  {rules.pollutants[culprit].name} puts the day over the limit.\n"
@@ -104,9 +106,44 @@ pub fn bulletin_text(station: Monitor, date: time.Date) -> Text {
   text
 }
 
-pub fn tally_text(station: Monitor, period: Period) -> Text {
-  counts = Tally.of_period(station, period)
+fn counts_text(station: Monitor, period: Period, counts: Tally) -> Text {
   days = "{period.first} to {period.last} ({counts.days().with_noun("day", "days")})"
   within = "{counts.within} within the limit of {station.rules.limit}"
-  "{station.name}, {days}: {within}, {counts.over} over it, {counts.unknown} unknown\n"
+  "{station.name}, {days}: {within}, {counts.over} over it, {counts.unknown} unknown"
+}
+
+fn monitor_day_text(rules: Standard, day: MonitorDay) -> Text {
+  band = match day.bulletin.verdict {
+    :published(worst) => rules.bands[worst.band].name[..]
+    :withheld(_) => "no band"
+  }
+
+  "Monitor {day.name}: {band}, {standing_text(day.bulletin.standing)}"
+}
+
+// This and the functions below work out their own figures, so those always go with the name.
+pub fn bulletin_text(station: Monitor, date: time.Date) -> Text {
+  day_text(station, station.bulletin(date), hot_spots: [])
+}
+
+pub fn tally_text(station: Monitor, period: Period) -> Text {
+  counts_text(station, period, Tally.of_period(station, period)) + "\n"
+}
+
+pub fn neighborhood_bulletin_text(area: Neighborhood, date: time.Date) -> Text {
+  day = area.bulletin(date)
+  var text = day_text(area.pooled, day.pooled, day.hot_spots)
+  for each in day.monitors { text += "  {monitor_day_text(area.pooled.rules, each)}\n" }
+  if day.monitors.is_empty() { text += "  No monitors.\n" }
+  text
+}
+
+pub fn neighborhood_tally_text(area: Neighborhood, period: Period) -> Text {
+  counts = area.tally(period)
+  var text = counts_text(area.pooled, period, counts.pooled)
+  if counts.hot_spot_days > 0 {
+    text += "; {counts.hot_spot_days.with_noun("day", "days")} with a hot spot"
+  }
+
+  text + "\n"
 }
