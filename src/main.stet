@@ -114,6 +114,10 @@ fn report_neighborhoods(options: Options, book: Logbook) {
   if areas.is_empty() { fail Failure.bad_data("the files name no neighborhood") }
   period = choose_period(options, book.period)
   warn_of_unused_factors(book)
+  for name in book.monitors_not_covered(places) {
+    io.print_error("airbands: warning: {name} has readings that no row of neighborhoods covers")
+  }
+
   print_report(
     areas, period, options.tally_only, wording.neighborhood_bulletin_text,
     wording.neighborhood_tally_text,

@@ -754,3 +754,59 @@ test "the sheets together have to name a neighborhood, which needs no readings" 
       == tallied("2026-11-01 to 2026-11-01 (1 day)", 0, 0, 1)
   })
 }
+
+fn uncovered(monitor_name: Str) -> Text {
+  "airbands: warning: {monitor_name} has readings that no row of neighborhoods covers\n"
+}
+
+test "a monitor that's mistyped in the neighborhoods gets a warning, and the run goes on"
+    with scenarios {
+  with_example(() => {
+    write_pm25_standard()
+    write_hours([
+      hourly("Market", "PM2.5", about(48, 300)),
+      hourly("Park", "PM2.5", about(48, 20)),
+      hourly("Depot", "PM2.5", about(48, 70)),
+    ])
+    write_places([
+      "market,Okhla,2026-10-01", "Park,Okhla,2026-10-01", "Park,Okhla,2026-10-01",
+      "Depot,Okhla,2026-10-01",
+    ])
+    counts = "2 within the limit of Satisfactory, 0 over it, 0 unknown; 2 days with a hot spot"
+    expect run_command("rules hours --neighborhoods places --tally-only") == CommandResult {
+      stdout: "Okhla, 2026-11-01 to 2026-11-02 (2 days): {counts}\n",
+      stderr: uncovered("Market"),
+    }
+  })
+}
+
+test "any reading before a monitor's first row gets one warning, after those of factors"
+    with scenarios {
+  with_example(() => {
+    write_hours([
+      hourly("Unlisted", "CO", [1, 2]),
+      hourly("Late", "CO", [1], first: 23),
+      hourly("Late", "NO2", about(48, 20)),
+      hourly("Impossible", "CO", [-1]),
+      hourly("Blank", "CO", ["", "NA"]),
+      hourly("Punctual", "CO", [1], first: 24),
+      hourly("Stored", "CO", [1]),
+    ])
+    write_places([
+      "Late,Okhla,2026-11-02",
+      "Impossible,Okhla,2026-11-02",
+      "Punctual,Okhla,2026-11-02",
+      "Stored,Okhla,2026-11-02",
+      "Stored,,2026-11-01",
+    ])
+    write_file("factors", "monitor,pollutant,from,factor\nZoo,CO,2026-10-01,2\n")
+    command = "rules hours --neighborhoods places --calibration factors --tally-only"
+    expect run_command("{command} --from 2026-11-02") == CommandResult {
+      ..tallied("2026-11-02 to 2026-11-02 (1 day)", 0, 0, 1),
+      stderr: warning("Zoo") + uncovered("Impossible") + uncovered("Late") + uncovered("Unlisted"),
+    }
+
+    expect run_command("{command} --from 2026-11-03")
+      == refused(2, "there are no days from 2026-11-03 to 2026-11-02")
+  })
+}

@@ -3,6 +3,7 @@
 import time
 import ./evidence { first_hour }
 import ./monitor { Monitor }
+import ./placements { Placements }
 import ./scale { Name }
 import ./screening { Hour, Reading }
 import ./series { Calibration, Factor, Series }
@@ -238,4 +239,13 @@ pub fn Logbook.monitors_without_readings(self) -> List<Name> {
   }
 
   @unread.keys().sorted()
+}
+
+// The monitors that have a reading before their first row of neighborhoods, or with no row at all,
+// in order of name. No neighborhood gets those readings.
+pub fn Logbook.monitors_not_covered(self, places: Placements) -> List<Name> {
+  @channels.keys().sorted().filter(name => {
+    itinerary = places.itinerary(name)
+    @channels[name].any(channel => channel.readings.any((hour, _) => not itinerary.covers(hour)))
+  })
 }

@@ -89,3 +89,10 @@ pub fn Itinerary.place_at(self, hour: Hour) -> read Name? {
   if started == 0 { return none }
   @rows[@starts[started - 1]]
 }
+
+// Whether any row has started by this hour, even one that puts the monitor nowhere.
+pub fn Itinerary.covers(self, hour: Hour) -> Bool {
+  claim result == any from, _ in @rows { from <= hour }
+
+  @starts.first() is some(first) and first <= hour
+}
