@@ -4,6 +4,8 @@ import random
 import ./evidence { HourCounts }
 import ./logbook { Logbook }
 import ./monitor { Bulletin, Standing }
+import ./neighborhood { NeighborhoodTally }
+import ./placements { Placements }
 import ./samples { date }
 import ./scale { Band, Thousandths }
 import ./sheets
@@ -131,12 +133,20 @@ fn outcome(rule: Rule, sensor: Sensor, hour: Int) -> Outcome {
   if repeats >= rule.stuck_hours { :stuck(calibrated) } else { :valid(calibrated) }
 }
 
+// One monitor's outcomes, by pollutant and then by hour.
+fn outcomes_of(world: World, sensors: [Sensor]) -> List<List<Outcome>> {
+  List.filled_by(
+    3,
+    p => List.filled_by(day_count * 24, hour => outcome(world.rules[p], sensors[p], hour)),
+  )
+}
+
 // `least` is the least that the day's average could be, and `doubts` has the means that keep a day
 // from being within the limit if they're over it.
 data Figures { hours: HourCounts, average: Int?, least: Int, doubts: List<Int> }
 
-fn day_figures(rule: Rule, sensor: Sensor, day: Int) -> Figures {
-  outcomes = List.filled_by(day * 24 + 24, hour => outcome(rule, sensor, hour))
+fn day_figures(rule: Rule, all: [Outcome], day: Int) -> Figures {
+  outcomes = all[..day * 24 + 24]
   var averages = List<Int>(), least = 0
   for end in day * 24 + 1..=day * 24 + 24 {
     if not rule.takes_highest and end % 24 != 0 { continue }
@@ -200,8 +210,8 @@ fn day_without_band(world: World, figures: [Figures], shortfall: Shortfall) -> D
   Day { hours, averages, shortfall, standing: :over, put_over_by: highest(world.rules, over).0 }
 }
 
-fn expected_day(world: World, sensors: [Sensor], day: Int) -> Day {
-  figures = List.filled_by(3, i => day_figures(world.rules[i], sensors[i], day))
+fn expected_day(world: World, outcomes: [List<Outcome>], day: Int) -> Day {
+  figures = List.filled_by(3, i => day_figures(world.rules[i], outcomes[i], day))
   (hours, averages) = (figures.map(each => each.hours), figures.map(each => each.average))
   counted = averages.count(average => average is not none)
   if counted < world.min_pollutants {
@@ -235,6 +245,14 @@ fn expected_day(world: World, sensors: [Sensor], day: Int) -> Day {
 
   standing: Standing = if worst.1 > world.limit { :over } else { :within }
   Day { hours, averages, worst, cuts, standing }
+}
+
+fn expected_tally(days: [Day]) -> Tally {
+  Tally {
+    within: days.count(day => day.standing == :within),
+    over: days.count(day => day.standing == :over),
+    unknown: days.count(day => day.standing == :unknown),
+  }
 }
 
 fn standard_for(world: World) -> Standard {
@@ -330,13 +348,10 @@ fn check_world(seed: u64) -> List<Day> {
 
   var seen = List<Day>()
   for m, station in stations {
-    days = List.filled_by(day_count, day => expected_day(world, world.monitors[m], day))
+    outcomes = outcomes_of(world, world.monitors[m])
+    days = List.filled_by(day_count, day => expected_day(world, outcomes, day))
     expect (seed, period.dates().map(day => actual_day(station.bulletin(day)))) == (seed, days)
-    expect Tally.of_period(station, period) == Tally {
-      within: days.count(day => day.standing == :within),
-      over: days.count(day => day.standing == :over),
-      unknown: days.count(day => day.standing == :unknown),
-    }
+    expect Tally.of_period(station, period) == expected_tally(days)
 
     seen.extend(days)
   }
@@ -361,3 +376,144 @@ test "bulletins and tallies match the model" {
 
 // `stet test --for` gives this one new worlds.
 test "any world matches the model" (seed: u64) { _ = check_world(seed) }
+
+// One monitor's rows of neighborhoods, by the day that each starts, from the day before the
+// readings. An empty name means nowhere.
+data Route { rows: List<Text?> }
+
+// There's a route for one more monitor, which has no readings.
+fn random_routes(edit rng: random.Rng, world: World) -> List<Route> {
+  names: List<Text> = ["east", "east", "east", "east", "west", ""]
+  List.filled_by(world.monitors.size + 1, _ => {
+    var rows = List<Text?>()
+    for day in 0..day_count + 2 {
+      has_row = rng.below(4) < if day == 0 { 3 } else { 1 }
+      rows.push(if has_row { names[rng.below(names.size)] } else { none })
+    }
+
+    Route { rows }
+  })
+}
+
+fn Route.is_in(self, area: Str, day: Int) -> Bool {
+  @rows[..day + 2].last_where(row => row is not none) is some(some(place)) and place == area
+}
+
+fn placements_for(edit rng: random.Rng, routes: [Route]) -> Placements {
+  var rows = List<Text>(), places = Placements()
+  for m, route in routes {
+    for day, row in route.rows {
+      from = if day == 0 { "2026-10-31" } else { "2026-11-0{day}" }
+      if row is some(place) { rows.push("m{m},{place},{from}") }
+    }
+  }
+
+  for sheet in two_sheets(edit rng, "monitor,neighborhood,from", rows) {
+    places = sheets.with_placements(places, sheet)
+  }
+
+  places
+}
+
+fn outcomes_in(area: Str, world: World, m: Int, route: Route) -> List<List<Outcome>> {
+  List.filled_by(3, p => List.filled_by(day_count * 24, hour => {
+    if m == world.monitors.size or not route.is_in(area, hour / 24) { return Outcome.missing }
+    outcome(world.rules[p], world.monitors[m][p], hour)
+  }))
+}
+
+fn pooled_outcome(all: [Outcome]) -> Outcome {
+  valid = all.filter_map(each => if each is :valid(value) { value } else { none })
+  stuck = all.filter_map(each => if each is :stuck(value) { value } else { none })
+  if valid.size > 0 { return :valid(valid.sum().ceil_div(valid.size)) }
+  if stuck.max() is some(value) { return :stuck(value) }
+  if all.has(:impossible) { :impossible } else { :missing }
+}
+
+data AreaDay { pooled: Day, monitors: List<(Text, Day)>, hot_spots: List<Text> }
+
+fn expected_area_days(area: Str, world: World, routes: [Route]) -> List<AreaDay> {
+  local = List.filled_by(routes.size, m => outcomes_in(area, world, m, routes[m]))
+  outcomes = List.filled_by(
+    3,
+    p => List.filled_by(day_count * 24, hour => pooled_outcome(local.map(each => each[p][hour]))),
+  )
+  List.filled_by(day_count, day => {
+    var found = AreaDay { pooled: expected_day(world, outcomes, day), monitors: [], hot_spots: [] }
+    for m, route in routes {
+      if not route.is_in(area, day) { continue }
+      own = expected_day(world, local[m], day)
+      found.monitors.push(("m{m}", own))
+      if own.standing == :over and found.pooled.standing is :within | :unknown {
+        found.hot_spots.push("m{m}")
+      }
+    }
+
+    found
+  })
+}
+
+fn expected_uncovered(world: World, routes: [Route]) -> List<Text> {
+  var found = List<Text>()
+  for m, sensors in world.monitors {
+    first_row = routes[m].rows.find_where(row => row is not none) else day_count + 1
+    hours = max(first_row - 1, 0) * 24
+    if sensors.any(sensor => sensor.readings[..hours].any(each => each is not none)) {
+      found.push("m{m}")
+    }
+  }
+
+  found
+}
+
+// Checks each of one world's neighborhoods, and returns their days.
+fn check_neighborhoods(seed: u64) -> List<AreaDay> {
+  period = Period { first: date("2026-11-01"), last: date("2026-11-03") }
+  world = random_world(seed)
+  var rng = random.new(~seed)
+  routes = random_routes(edit rng, world)
+  (book, places) = (logbook_for(world, seed), placements_for(edit rng, routes))
+  expect book.monitors_not_covered(places).join(" ") == expected_uncovered(world, routes).join(" ")
+
+  areas = neighborhood.gather(book, places)
+  all: List<Text> = ["east", "west"]
+  expect areas.map(area => area.pooled.name)
+    == all.filter(name => routes.any(route => route.rows.has(name)))
+
+  var seen = List<AreaDay>()
+  for area in areas {
+    days = expected_area_days(area.pooled.name, world, routes)
+    actual = period.dates().map(day => area.bulletin(day)).map(day => AreaDay {
+      pooled: actual_day(day.pooled),
+      monitors: day.monitors.map(each => (copy each.name, actual_day(each.bulletin))),
+      hot_spots: day.hot_spots,
+    })
+
+    expect (seed, actual) == (seed, days)
+    expect area.tally(period) == NeighborhoodTally {
+      pooled: expected_tally(days.map(day => day.pooled)),
+      hot_spot_days: days.count(day => day.hot_spots.size > 0),
+    }
+
+    seen.extend(days)
+  }
+
+  seen
+}
+
+test "neighborhoods match the model" {
+  set_time_limit(120s)
+  var seen = List<AreaDay>()
+  for seed in 0..1500 { seen.append(check_neighborhoods(u64(seed))) }
+
+  // The worlds are varied enough to mean something.
+  for standing in Standing.all {
+    expect seen.count(day => day.pooled.standing == standing) >= 100
+  }
+
+  for count in 0..=3 { expect seen.count(day => day.monitors.size == count) >= 100 }
+  expect seen.count(day => day.hot_spots.size > 0 and day.pooled.standing == :within) >= 10
+  expect seen.count(day => day.hot_spots.size > 0 and day.pooled.standing == :unknown) >= 10
+}
+
+test "any world's neighborhoods match the model" (seed: u64) { _ = check_neighborhoods(seed) }
