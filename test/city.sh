@@ -1,5 +1,6 @@
 #!/bin/sh
-# Runs a year of six pollutants at 40 monitors, about two million readings, through the built program.
+# Runs a year of six pollutants at 40 monitors, about two million readings, through the built
+# program, by monitor and then by neighborhood.
 set -eu
 
 # Every month has nine clean days, one silent day, and then smog.
@@ -26,3 +27,24 @@ expect_count() {
 expect_count 40 '(365 days): 108 within the limit of Satisfactory, 245 over it, 12 unknown'
 expect_count $((40 * 245)) 'Very Poor (index 362), set by PM2.5, over the limit'
 expect_count $((40 * 12)) 'the evidence is too thin'
+
+# Each day the monitors move on, in pairs, to the next of 20 neighborhoods. They all read the same,
+# so each neighborhood's days are like a monitor's.
+awk 'BEGIN {
+  split("31 28 31 30 31 30 31 31 30 31 30 31", month_days)
+  print "monitor,neighborhood,from"
+  for (month = 1; month <= 12; month++) for (day = 1; day <= month_days[month]; day++) {
+    moves++
+    for (monitor = 1; monitor <= 40; monitor++) {
+      printf "Ward %d,Area %d,2026-%02d-%02d\n", monitor, (monitor + moves) % 20, month, day
+    }
+  }
+}' > neighborhoods.csv
+
+"$PROGRAM" "$(dirname "$0")/../example/standard.json" readings.csv --neighborhoods neighborhoods.csv > out
+
+expect_count 20 '(365 days): 108 within the limit of Satisfactory, 245 over it, 12 unknown'
+expect_count $((20 * 245)) 'Very Poor (index 362), set by PM2.5, over the limit'
+expect_count $((40 * 245)) ': Very Poor, over the limit'
+expect_count $((40 * 12)) ': no band, unknown'
+expect_count 0 'hot spot'

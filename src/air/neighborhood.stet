@@ -40,7 +40,10 @@ fn members_by_neighborhood(book: Logbook, places: Placements) -> Map<Name, List<
 // Every neighborhood that a row names, in order of name.
 pub fn gather(book: Logbook, places: Placements) -> List<Neighborhood> {
   groups = members_by_neighborhood(book, places)
-  groups.keys().sorted().map(name => Neighborhood(name, book.rules, groups[name]))
+  var areas = List<Neighborhood>()
+  for name, all in take groups { areas.push(Neighborhood(name, book.rules, all)) }
+  areas.sort_by(area => area.pooled.name[..])
+  areas
 }
 
 // A monitor's own bulletin, from only the hours that it has spent in the neighborhood.
