@@ -3,7 +3,7 @@
 import time
 import ./evidence { first_hour }
 import ./monitor { Monitor }
-import ./placements { Placements }
+import ./placements { Itinerary, Placements, Rows }
 import ./scale { Name }
 import ./screening { Hour, Reading }
 import ./series { Calibration, Factor, Series }
@@ -241,11 +241,40 @@ pub fn Logbook.monitors_without_readings(self) -> List<Name> {
   @unread.keys().sorted()
 }
 
-// The monitors that have a reading before their first row of neighborhoods, or with no row at all,
-// in order of name. No neighborhood gets those readings.
+// Whether the monitor has a reading before its first row of neighborhoods, or with no row at all.
+pub spec fn Logbook.is_uncovered(self, name: Name, rows: Rows) -> Bool {
+  any p in 0..@rules.pollutants.size {
+    any hour, _ in @filed(name, p).readings {
+      every from, _ in rows { hour < from }
+    }
+  }
+}
+
+fn Logbook.has_reading_before(self, name: Name, itinerary: Itinerary) -> Bool {
+  require @channels.has(name)
+
+  claim result == @is_uncovered(name, itinerary.rows)
+
+  prove every p, channel in @channels[name] { identical(channel, @filed(name, p)) }
+  @channels[name].any(channel => channel.readings.any((hour, _) => not itinerary.covers(hour)))
+}
+
+// The monitors with readings that no row of neighborhoods covers, in order of name.
 pub fn Logbook.monitors_not_covered(self, places: Placements) -> List<Name> {
-  @channels.keys().sorted().filter(name => {
-    itinerary = places.itinerary(name)
-    @channels[name].any(channel => channel.readings.any((hour, _) => not itinerary.covers(hour)))
-  })
+  claim never panics
+  claim terminates
+
+  claim every name: Name { result.has(name) == @is_uncovered(name, places.rows(name)) }
+
+  var found = List<Name>()
+  names = @channels.keys().sorted()
+  for done, name in names {
+    invariant every other: Name {
+      found.has(other) == (names[..done].has(other) and @is_uncovered(other, places.rows(other)))
+    }
+
+    if @has_reading_before(name, places.itinerary(name)) { found.push(name) }
+  }
+
+  found
 }

@@ -11,7 +11,7 @@ pub data ConflictingPlace {}
 pub type Rows = Map<Hour, Name?>
 
 // Whether the latest row that has started by this hour names the neighborhood.
-pub spec fn stands_in(rows: Rows, neighborhood: Name, hour: Hour) -> Bool {
+pub spec fn stands_in(rows: Rows, neighborhood: Text, hour: Hour) -> Bool {
   any from, place in rows {
     place == neighborhood
       and from <= hour
@@ -20,7 +20,7 @@ pub spec fn stands_in(rows: Rows, neighborhood: Name, hour: Hour) -> Bool {
 }
 
 // Whether any row names the neighborhood, whatever its date.
-pub spec fn names(rows: Rows, neighborhood: Name) -> Bool {
+pub spec fn names(rows: Rows, neighborhood: Text) -> Bool {
   any _, place in rows { place == neighborhood }
 }
 
@@ -66,7 +66,12 @@ pub fn Placements.add(edit self, monitor_name: Name, neighborhood: Name?, from: 
 }
 
 // The monitors that have rows, in order of name.
-pub fn Placements.monitors(self) -> List<Name> { @by_monitor.keys().sorted() }
+pub fn Placements.monitors(self) -> List<Name> {
+  claim every name: Name { result.has(name) or @rows(name).is_empty() }
+  claim every i in 1..result.size { result[i - 1] < result[i] }
+
+  @by_monitor.keys().sorted()
+}
 
 // One monitor's rows, arranged for finding where it stands.
 pub type Itinerary { pub readonly rows: Rows, starts: List<Hour> }

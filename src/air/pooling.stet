@@ -88,15 +88,13 @@ pub fn pool(sources: [Series]) -> Series {
 }
 
 // A valid hour is never cleaner than all of its sources' valid values, or dirtier than all of them.
-pub proof fn stays_between_valid_values(sources: [Series], hour: Hour) {
-  claim if pool(sources).valid_at(hour) is some(mean) {
-    (any source in sources { source.valid_at(hour) is some(low) and low <= mean })
-      and any source in sources { source.valid_at(hour) is some(high) and mean <= high }
-  }
+pub proof fn stays_between_valid_values(sources: [Series], hour: Hour, mean: Concentration) {
+  require is_pooled(statuses_at(sources, hour), :valid(mean))
 
-  if pool(sources).valid_at(hour) is some(mean) {
-    total_is_bounded(statuses_at(sources, hour), mean.units)
-  }
+  claim any source in sources { source.valid_at(hour) is some(low) and low <= mean }
+  claim any source in sources { source.valid_at(hour) is some(high) and mean <= high }
+
+  total_is_bounded(statuses_at(sources, hour), mean.units)
 }
 
 proof fn total_is_bounded(statuses: [Status], level: Int) {
