@@ -2,7 +2,8 @@
 
 A Stet library, and a small command, that turn patchy hourly pollution readings into daily air
 quality bands. Each bulletin names the pollutant that set the band and gives the reductions needed
-to reach the next cleaner one, or else says why the evidence is too thin to publish.
+to reach the next cleaner one, or else says why the evidence is too thin to publish. A bulletin
+is for one monitor, or for a neighborhood's monitors together.
 
 ## The command
 
@@ -28,6 +29,45 @@ You can give several files of readings, and `--calibration` more than once. The 
 first reading's date to the last's, unless `--from` or `--to` gives another. `--tally-only` prints
 just the counts. The command exits with 1 for a mistake in a file, 2 for a wrong option or a file
 that can't be opened, and 3 if output was lost. A withheld band isn't an error.
+
+## Neighborhoods
+
+    tmp/main example/standard.json example/neighborhood-readings.csv --neighborhoods example/neighborhoods.csv
+
+With `--neighborhoods`, which may be repeated, the report has each neighborhood in order of name, in
+place of the monitors. That prints [example/neighborhood-report.txt](example/neighborhood-report.txt),
+which is in part:
+
+    Saket, 2026-11-01: Satisfactory (index 97), set by PM10, within the limit
+      Hot spot: Market is over the limit.
+      PM2.5 (24 valid hours): 53.43 µg/m³, index 90
+      Monitor Market: Moderate, over the limit
+      Monitor Park: Good, within the limit
+
+    Saket, 2026-11-02: Good (index 49), set by PM10, within the limit
+      PM2.5 (24 valid hours): 24.234 µg/m³, index 41
+      Monitor Market: no band, unknown
+      Monitor Park: Good, within the limit
+
+    Saket, 2026-11-01 to 2026-11-02 (2 days): 2 within the limit of Satisfactory, 0 over it, 0 unknown; 1 day with a hot spot
+
+Each monitor's readings are screened and calibrated as usual, regardless of moves. Then each
+pollutant's hour is pooled from the monitors that stand in the neighborhood. It's the first of these
+that applies:
+
+1. Valid, if any of theirs is, with the mean of their valid values, rounded up to three places.
+2. Stuck, if any is, with the highest of their stuck values.
+3. Impossible, if any is.
+4. Missing.
+
+The pooled hours aren't screened again, and are judged exactly as a monitor's. So **while a
+neighborhood's dirtiest monitor is down, the others speak for it.** Saket is Good on the 2nd only
+because the market's monitor was silent, and the same would happen if it were stuck.
+
+A bulletin ends with each monitor that stands there that day, judged by itself on only the hours that
+it has spent in the neighborhood. One that's over the limit, on a day when the neighborhood is within
+it or unknown, is a **hot spot.** The neighborhood's verdict stands, but the bulletin names each hot
+spot, and the tally counts the days that have any.
 
 ## Days without a band
 
@@ -62,7 +102,13 @@ the latest factor whose `from` date has come, or by 1 if there's none. A monitor
 but that no row of readings names, even a blank one, may be dead or mistyped. The command warns of
 each on standard error, in order of name, and the report and the exit code stay the same.
 
-Either kind of sheet is refused if any cell or heading has a line break in it, even in a column that's
+**Neighborhoods** are CSV with the columns `monitor,neighborhood,from`. On each date, a monitor stands
+where its latest row whose `from` has come puts it. With a blank neighborhood, or no such row, it
+stands nowhere. Two rows that differ for one monitor and date are refused, and so are sheets that
+together name no neighborhood. After the calibration warnings, the command warns of each monitor that
+has a reading before its first row, or has readings and no row. Missing values don't count.
+
+Any kind of sheet is refused if any cell or heading has a line break in it, even in a column that's
 ignored, since two stray quotes would otherwise hide the rows between them. The message gives the
 line where that row begins.
 
@@ -108,10 +154,17 @@ If you word it yourself, show its `proven_worse` and `put_over_by` beside the ve
 `Tally.of_period` counts days, and `averages.rolling_average` gives the average at any hour.
 `book.monitors_without_readings()` lists the monitors to warn of.
 
+For neighborhoods, fill a `Placements` by `sheets.with_placements` or `places.add`, and call
+`neighborhood.gather(book, places)`. For each one that it returns, `area.bulletin(date)` gives the
+`pooled` bulletin, the `monitors` and the `hot_spots`, and `area.tally(period)` gives the counts.
+Show the hot spots beside the verdict, as `wording.neighborhood_bulletin_text` does.
+`book.monitors_not_covered(places)` lists the monitors to warn of.
+
 ## What's proved
 
-The proofs start at the readings and factors that are added to a `Logbook`, and end at a `Bulletin`
-or a `Tally` as values. They don't reach the files before that, or the text after it.
+The proofs start at the readings and factors that are added to a `Logbook`, and the rows that are
+added to a `Placements`. They end at bulletins and tallies as values, and don't reach the files before
+that, or the text after it.
 
 - **A monitor holds just what was added for it.** Each reading is filed under its own monitor,
   pollutant and hour, and each factor is kept beside the earlier ones. An addition is refused exactly
@@ -146,9 +199,21 @@ or a `Tally` as values. They don't reach the files before that, or the text afte
   in "Days without a band". A band is withheld for that reason only if it would have been published
   as within the limit, and the first such pollutant is the one that's named. Averages, proven figures,
   indexes and reductions come from valid hours alone.
+- **A monitor stands where its latest row puts it.** A row is refused exactly if it contradicts an
+  earlier one, and then nothing changes. Each neighborhood that a row names is listed once, in order
+  of name, and no other is. The monitors to warn of are exactly those with a reading before any row.
+- **A neighborhood's valid hour comes only from valid readings of monitors standing there in that
+  hour, and lies between their lowest and highest.** Every hour is pooled by the four rules in
+  "Neighborhoods", from all the monitors that stand there, each taken once.
+- **A neighborhood's days are judged as a monitor's.** Its bulletin and its counts are exactly those
+  of a monitor with its pooled hours, so the rules above on averages, bands, reductions and days
+  hold of them too.
+- **Every hot spot is named and its day counted, and nothing else is.** A bulletin lists just the
+  monitors that stand there that day, each judged on just the hours it has spent there. That each
+  comes once, in order of name, is only tested.
 - **These calls always end, and never panic:** `add_reading`, `add_calibration`, `monitors`,
-  `bulletin`, `Tally.of_period` and `rolling_average`. So no claim has to assume that the code it
-  calls returns.
+  `bulletin`, `Tally.of_period`, `rolling_average`, `Placements.add`, `gather`, `tally` and
+  `monitors_not_covered`.
 
 The proofs do assume that memory doesn't run out, and that Stet's standard library, including its
 calendar, keeps its own claims. `Monitor` and `Series` are plain data, so the rules on filing and
@@ -167,13 +232,15 @@ discarding don't cover one that a caller builds by hand.
 - Reading JSON and CSV, including times, numbers, blanks, extra columns and line breaks in cells,
   and which message a refusal gives.
 - The wording, including naming the pollutant, saying "at least" and warning of a higher index. It's
-  compared with the same days' bulletins once their gaps are filled with zeros.
-- The command: merging its files, choosing the period, printing each monitor under its own name, its
-  warnings and their order, and its exit codes.
+  compared with the same days' bulletins once their gaps are filled with zeros. The lines on hot
+  spots and on a neighborhood's monitors are tested by examples.
+- The command: merging its files, choosing the period, printing each monitor or neighborhood under
+  its own name, its warnings and their order, and its exit codes.
 
 The tests also compare the library, from CSV to bulletins and tallies, with an independent model on
-800 random networks of up to three monitors, with changing factors and fractional readings. A script
-runs two million readings through the command, which takes a second or two and 260 MB.
+800 random networks of up to three monitors, with changing factors and fractional readings, and on
+1,500 whose monitors move among neighborhoods. A script runs two million readings through the command,
+which takes a second or two and 260 MB, or about three seconds and 280 MB by neighborhood.
 
 Each average is summed afresh, so a long one is slow if `daily` is `highest`. With two pollutants
 averaged over a year, each year of a monitor takes about four seconds.

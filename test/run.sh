@@ -23,6 +23,10 @@ expect_exit 0 "$PROGRAM" "$example/standard.json" "$example/readings.csv" \
   --calibration "$example/calibration.csv"
 diff "$example/report.txt" out
 
+expect_exit 0 "$PROGRAM" "$example/standard.json" "$example/neighborhood-readings.csv" \
+  --neighborhoods "$example/neighborhoods.csv"
+diff "$example/neighborhood-report.txt" out
+
 expect_exit 1 "$PROGRAM" "$example/standard.json" "$example/calibration.csv"
 expect_text err 'no column named time'
 

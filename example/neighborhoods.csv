@@ -1,0 +1,3 @@
+monitor,neighborhood,from
+Market,Saket,2026-10-01
+Park,Saket,2026-10-01
