@@ -2,12 +2,14 @@
 
 ## Open questions
 
-None.
+- Should hot spots and a higher proven index have columns of their own in `--csv`? Its ticket says
+  that a day with a band needs no note, and mentions neither. But a row without them would break
+  rules 1 and 10, so for now they're in `note`, even on a day with a band.
 
 ## What must always hold
 
-1. A missing hour never counts as clean air. A bulletin with a band never reads as cleaner than it
-   would if its missing hours had been spotless.
+1. A missing hour never counts as clean air. A bulletin or a row with a band never reads as cleaner
+   than it would if its missing hours had been spotless.
 2. A stuck or impossible reading enters no published figure, and no other reading is thrown away.
 3. No band is published without the required number of valid hours and pollutants.
 4. The worst pollutant sets the band, and the bulletin names it.
@@ -22,6 +24,9 @@ None.
    hour, and lies between their lowest and highest.
 10. Every hot spot is named and its day counted, and nothing else is.
 11. Rules 1 to 8 hold of a neighborhood's days too, on its pooled hours.
+12. With `--csv`, each monitor or neighborhood in the report has exactly one row for each day of the
+    period, even a day with no readings.
+13. Counting its rows by `standing` gives its tally's days within the limit, over it and unknown.
 
 ## Other rules
 
@@ -58,6 +63,9 @@ None.
 - If incomplete hours prove a higher index in the published band, the band stands, and the next line
   after any hot spots gives that index and its pollutant. If they prove that a counted pollutant was
   above its highest complete average, its own line says so.
+- A row's note has the bulletin's sentences in the bulletin's order, with a space between them: each
+  hot spot, and then the higher proven index or the reason that there's no band.
+- `--csv` with `--tally-only` is refused before any file is read.
 - A pollutant whose incomplete hours already put it above the next cleaner band gets a reduction too,
   worded "at least".
 - To keep the arithmetic exact, a standard or factor is refused beyond these bounds: a possible
