@@ -3,8 +3,10 @@
 import random
 import ./evidence { first_hour }
 import ./monitor { Monitor }
+import ./rows
 import ./samples { date, delhi, hours_of, monitor_with }
 import ./scale { Concentration, Thousandths }
+import ./tally { Period }
 import ./wording
 
 // A day of spells, each of which is a gap, a peak or ordinary air.
@@ -64,6 +66,29 @@ test "a published bulletin shows all that it would if its gaps were spotless" {
   }
 
   expect higher_indexes >= 20 and higher_figures >= 20
+}
+
+test "a row with a band gives an index as high as it would if its gaps were spotless" {
+  var rng = random.new(3), higher_indexes = 0
+  rules = delhi()
+  day = date("2026-11-01")
+  for _ in 0..1500 {
+    station = monitor_with(rules.pollutants.map(each => patchy_day(edit rng, each.breakpoints[4])))
+    row = rows.of_monitor(station, Period { first: day, last: day })[0]
+    index = row.index else continue
+
+    :published(least) =
+      with_spotless_gaps(station).bulletin(day).verdict else panic("a day without gaps has a band")
+    if least.index > index {
+      higher_indexes += 1
+      culprit = rules.pollutants[least.pollutant].name
+      expect row.note.starts_with("{culprit} puts the index at {least.index} or more")
+    } else {
+      expect row.note == ""
+    }
+  }
+
+  expect higher_indexes >= 20
 }
 
 test "worse air never takes a patchy day out of the count of days over the limit" {

@@ -7,7 +7,7 @@ import ./reductions { Reduction }
 import ./scale { Concentration }
 import ./standard { Standard }
 import ./tally { Period, Tally }
-import ./verdict { Shortfall }
+import ./verdict { Rating, Shortfall }
 
 fn figure(concentration: Concentration) -> Text { concentration.text().without_trailing_zeros() }
 
@@ -33,6 +33,21 @@ fn shortfall_text(rules: Standard, shortfall: Shortfall) -> Text {
       "{suspect} may be over the limit, on hours that are stuck or too few to count."
     }
   }
+}
+
+fn higher_index_text(rules: Standard, floor: Rating) -> Text {
+  culprit = rules.pollutants[floor.pollutant].name
+  "{culprit} puts the index at {floor.index} or more, but on too few valid hours to set it."
+}
+
+fn hot_spot_text(name: Str) -> Text { "Hot spot: {name} is over the limit." }
+
+// The sentences of a bulletin that have to go wherever its verdict does, on one line.
+internal fn note_text(rules: Standard, day: Bulletin, hot_spots: [Text]) -> Text {
+  var sentences = hot_spots.map(name => hot_spot_text(name))
+  if day.proven_worse is some(floor) { sentences.push(higher_index_text(rules, floor)) }
+  if day.verdict is :withheld(shortfall) { sentences.push(shortfall_text(rules, shortfall)) }
+  sentences.join(" ")
 }
 
 fn reduction_text(rules: Standard, cut: Reduction) -> Text {
@@ -72,17 +87,14 @@ fn evidence_text(rules: Standard, position: Size, found: Evidence) -> Text {
 
 fn day_text(station: Monitor, day: Bulletin, hot_spots: [Text]) -> Text {
   rules = station.rules
-  alerts = hot_spots.map(name => "  Hot spot: {name} is over the limit.\n").join("")
+  alerts = hot_spots.map(name => "  {hot_spot_text(name)}\n").join("")
   var text = "{station.name}, {day.date}: "
   match day.verdict {
     :published(worst) => {
       band = "{rules.bands[worst.band].name} (index {worst.index})"
       text += "{band}, set by {rules.pollutants[worst.pollutant].name}, {standing_text(day.standing)}\n"
       text += alerts
-      if day.proven_worse is some(floor) {
-        culprit = rules.pollutants[floor.pollutant].name
-        text += "  {culprit} puts the index at {floor.index} or more, but on too few valid hours to set it.\n"
-      }
+      if day.proven_worse is some(floor) { text += "  {higher_index_text(rules, floor)}\n" }
 
       if worst.band == 0 {
         text += "  This is the cleanest band.\n"

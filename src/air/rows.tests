@@ -1,0 +1,74 @@
+import ./logbook { Logbook }
+import ./placements { Placements }
+import ./samples { date, delhi, hours_of, monitor_with }
+import ./scale { Concentration }
+import ./standard
+
+fn days(first: Str, last: Str) -> Period { Period { first: date(first), last: date(last) } }
+
+fn first_day(hours: [List<Concentration?>]) -> Row {
+  of_monitor(monitor_with(hours), days("2026-11-01", "2026-11-01"))[0]
+}
+
+test "a day with a band gives it, with its index and the pollutant that sets it" {
+  expect first_day([hours_of(24, 3), hours_of(24, 260), hours_of(24, 4)]) == Row {
+    name: "Okhla",
+    date: date("2026-11-01"),
+    band: "Poor",
+    index: 210,
+    pollutant: "PM10",
+    standing: :over,
+    note: "",
+  }
+}
+
+test "a day without a band names a pollutant only if that puts it over the limit" {
+  unknown = Row {
+    name: "Okhla",
+    date: date("2026-11-01"),
+    band: none,
+    index: none,
+    pollutant: none,
+    standing: :unknown,
+    note: "Enough valid hours for 1 pollutant, and a band needs 3.",
+  }
+
+  expect first_day([[], hours_of(24, 100)]) == unknown
+  expect first_day([[], hours_of(24, 101)]) == Row { ..unknown, pollutant: "PM10", standing: :over }
+}
+
+test "a higher proven index goes in the note, and the published one stands" {
+  row = first_day([hours_of(15, 900), hours_of(24, 431), hours_of(24, 20), hours_of(24, 10)])
+  expect row.band == "Severe" and row.index == 402 and row.pollutant == "PM10"
+  expect row.note == "PM2.5 puts the index at 641 or more, but on too few valid hours to set it."
+}
+
+test "days with no readings have rows, even a leap day or one at an end of the calendar" {
+  silent = monitor_with([])
+  expect of_monitor(silent, days("2028-02-28", "2028-03-01")).map(row => "{row.date}")
+    == ["2028-02-28", "2028-02-29", "2028-03-01"]
+
+  day = each("0000-01-01", "9999-12-31")
+  expect of_monitor(silent, days(day, day)).map(row => row.standing) == [:unknown]
+}
+
+test "a neighborhood's note names each hot spot, before the reason that there's no band" {
+  var book = Logbook(delhi()), places = Placements()
+  day = date("2026-11-01")
+  for (name, level) in [("Market", 80), ("Park", 10), ("Depot", 70)] {
+    places.add(name, "Saket", day)
+    for hour in 0..24 {
+      book.add_reading(name, "PM2.5", day, hour, :measured(standard.Millionths(level + hour % 2)))
+    }
+  }
+
+  saket = neighborhood.gather(book, places)[0]
+  [row] = of_neighborhood(saket, Period { first: day, last: day }) else panic("it's one day")
+  expect row.name == "Saket" and row.standing == :unknown and row.pollutant is none
+  expect row.note
+    == [
+      "Hot spot: Depot is over the limit.",
+      "Hot spot: Market is over the limit.",
+      "Enough valid hours for 1 pollutant, and a band needs 3.",
+    ].join(" ")
+}
