@@ -40,3 +40,20 @@ pub fn of_neighborhood(area: Neighborhood, period: Period) -> List<Row> {
     Row(area.pooled, day.pooled, day.hot_spots)
   })
 }
+
+pub const headings = "name,date,band,index,pollutant,standing,note\n"
+
+const needs_quotes = ascii_set(",\"\r\n")
+
+// The csv package would also quote a name that starts with U+FEFF, and only these may be quoted.
+fn cell(text: Str) -> Text {
+  if text.bytes.find_in(needs_quotes) is none { return text }
+  "\"{text.replace(`"`, `""`)}\""
+}
+
+// The row as a line of CSV to go under `headings`, with its line feed.
+pub fn Row.line(self) -> Text {
+  index = @index.map(number => "{number}") else ""
+  cells: [Str] = [@name, "{@date}", @band else "", index, @pollutant else "", @standing.name, @note]
+  cells.map(text => cell(text)).join(",") + "\n"
+}

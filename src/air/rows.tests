@@ -1,3 +1,4 @@
+import csv
 import ./logbook { Logbook }
 import ./placements { Placements }
 import ./samples { date, delhi, hours_of, monitor_with }
@@ -71,4 +72,29 @@ test "a neighborhood's note names each hot spot, before the reason that there's 
       "Hot spot: Market is over the limit.",
       "Enough valid hours for 1 pollutant, and a band needs 3.",
     ].join(" ")
+}
+
+fn poor_day() -> Row {
+  first_day([hours_of(24, 3), hours_of(24, 260), hours_of(24, 4)])
+}
+
+test "a line has an empty cell for whatever the day lacks" {
+  expect poor_day().line() == "Okhla,2026-11-01,Poor,210,PM10,over,\n"
+  expect first_day([]).line()
+    == "Okhla,2026-11-01,,,,unknown,\"Enough valid hours for 0 pollutants, and a band needs 3.\"\n"
+}
+
+test "a cell is quoted only for a comma, a quote or a line break" {
+  plain = each("", " A ", "=1+1", "007", "a;b\tc", "Ram's", "ओखला", "\u{feff}Okhla")
+  expect cell(plain) == plain
+  expect cell("a,b") == `"a,b"` and cell(`a"b"`) == `"a""b"""`
+  expect cell("a\nb") == "\"a\nb\"" and cell("a\rb") == "\"a\rb\""
+}
+
+test "a CSV reader gets back each cell, whatever is in it" (a: Text, b: Text, c: Text, d: Text) {
+  extra = each("", ",", `"`, "\n", "\r")
+  (name, band, pollutant, note) = (a + extra, extra + b, c + extra + c, d + extra)
+  row = Row { ..poor_day(), name, band, pollutant, note }
+  expect csv.rows(headings + row.line(), ',')[1..]
+    == [[name, "2026-11-01", band, "210", pollutant, "over", note]]
 }
