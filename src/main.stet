@@ -6,6 +6,7 @@ import time
 import ./air/logbook { Logbook }
 import ./air/neighborhood
 import ./air/placements { Placements }
+import ./air/rows { Row }
 import ./air/sheets
 import ./air/standard { Standard }
 import ./air/tally { Period }
@@ -20,7 +21,8 @@ data Options {
   from: time.Date?,               // the first day, if not that of the first reading
   to: time.Date?,                 // the last day, if not that of the last reading
   tally_only: Bool,               // print the counts without the bulletins
-}
+  csv: Bool,                      // print a row for each day, in place of bulletins and counts
+} where not (csv and tally_only), "--csv and --tally-only can't be used together"
 
 type ReadingFiles = List<cli.File> where it.size > 0
 
@@ -94,6 +96,21 @@ fn print_report<Subject>(
   }
 }
 
+fn print_table<Subject>(
+  subjects: [Subject],
+  period: Period,
+  rows_of: fn(Subject, Period) -> List<Row>,
+) {
+  io.with_stdout(add => {
+    add(rows.headings)
+    for subject in subjects {
+      for row in rows_of(subject, period) { add(row.line()) }
+    }
+  }) catch e {
+    fail Failure.write_failed("the output is incomplete: {e}")
+  }
+}
+
 fn warn_of_unused_factors(book: Logbook) {
   for name in book.monitors_without_readings() {
     io.print_error("airbands: warning: {name} has calibration factors but no readings")
@@ -105,7 +122,11 @@ fn report_monitors(options: Options, book: Logbook) {
   if monitors.is_empty() { fail Failure.bad_data("the files name no monitor") }
   period = choose_period(options, book.period)
   warn_of_unused_factors(book)
-  print_report(monitors, period, options.tally_only, wording.bulletin_text, wording.tally_text)
+  if options.csv {
+    print_table(monitors, period, rows.of_monitor)
+  } else {
+    print_report(monitors, period, options.tally_only, wording.bulletin_text, wording.tally_text)
+  }
 }
 
 fn report_neighborhoods(options: Options, book: Logbook) {
@@ -118,10 +139,14 @@ fn report_neighborhoods(options: Options, book: Logbook) {
     io.print_error("airbands: warning: {name} has readings that no row of neighborhoods covers")
   }
 
-  print_report(
-    areas, period, options.tally_only, wording.neighborhood_bulletin_text,
-    wording.neighborhood_tally_text,
-  )
+  if options.csv {
+    print_table(areas, period, rows.of_neighborhood)
+  } else {
+    print_report(
+      areas, period, options.tally_only, wording.neighborhood_bulletin_text,
+      wording.neighborhood_tally_text,
+    )
+  }
 }
 
 fn run(options: Options) {
