@@ -1,11 +1,12 @@
-// Compares the library, from CSV text to bulletins and tallies, with a slow and obvious model that
-// calls none of its code.
+// Compares the library, from CSV text to bulletins, tallies and rows, with a slow and obvious model
+// that calls none of its code.
 import random
 import ./evidence { HourCounts }
 import ./logbook { Logbook }
 import ./monitor { Bulletin, Standing }
 import ./neighborhood { NeighborhoodTally }
 import ./placements { Placements }
+import ./rows as daily
 import ./samples { date }
 import ./scale { Band, Thousandths }
 import ./sheets
@@ -51,6 +52,7 @@ data Day {
   hours: List<HourCounts>,
   averages: List<Int?>,
   worst: (Int, Int, Int)? = none,  // the pollutant, its band and its index
+  higher: (Int, Int)? = none,      // a pollutant whose incomplete hours prove more, and that index
   shortfall: Shortfall? = none,
   cuts: List<(Int, Int, Int, Bool)> = [],
   standing: Standing = :unknown,
@@ -223,7 +225,7 @@ fn expected_day(world: World, outcomes: [List<Outcome>], day: Int) -> Day {
   }
 
   worst = highest(world.rules, averages)
-  (culprit, proven_band, _) = highest(world.rules, figures.map(each => some(each.least)))
+  (culprit, proven_band, proven_index) = highest(world.rules, figures.map(each => some(each.least)))
   if proven_band > worst.1 {
     return day_without_band(world, figures, :worse_than_counted(culprit, proven_band))
   }
@@ -244,7 +246,8 @@ fn expected_day(world: World, outcomes: [List<Outcome>], day: Int) -> Day {
   }
 
   standing: Standing = if worst.1 > world.limit { :over } else { :within }
-  Day { hours, averages, worst, cuts, standing }
+  higher = if proven_index > worst.2 { (culprit, proven_index) } else { none }
+  Day { hours, averages, worst, higher, cuts, standing }
 }
 
 fn expected_tally(days: [Day]) -> Tally {
@@ -253,6 +256,40 @@ fn expected_tally(days: [Day]) -> Tally {
     over: days.count(day => day.standing == :over),
     unknown: days.count(day => day.standing == :unknown),
   }
+}
+
+fn expected_note(world: World, day: Day, hot_spots: [Text]) -> Text {
+  own = match day.shortfall {
+    some(:too_few_pollutants(count)) => {
+      plural = if count == 1 { "" } else { "s" }
+      "Enough valid hours for {count} pollutant{plural}, and a band needs {world.min_pollutants}."
+    }
+    some(:no_required_pollutant) => "A band needs enough valid hours of p0."
+    some(:worse_than_counted(p, least)) =>
+      "p{p} is at least band {least}, but on too few valid hours to set the band."
+    some(:may_be_over(p)) =>
+      "p{p} may be over the limit, on hours that are stuck or too few to count."
+    none => match day.higher {
+      some((p, least)) =>
+        "p{p} puts the index at {least} or more, but on too few valid hours to set it."
+      none => ""
+    }
+  }
+
+  (hot_spots.map(name => "Hot spot: {name} is over the limit. ").join("") + own).trim()
+}
+
+// The line of the table for a day, counted from 0.
+fn expected_line(world: World, name: Str, number: Int, day: Day, hot_spots: [Text]) -> Text {
+  verdict = match (day.worst, day.put_over_by) {
+    (some((p, published, value)), _) => "band {published},{value},p{p}"
+    (none, some(p)) => ",,p{p}"
+    (none, none) => ",,"
+  }
+
+  note = expected_note(world, day, hot_spots)
+  quote = if note.has(',') { `"` } else { "" }
+  "{name},2026-11-0{number + 1},{verdict},{day.standing.name},{quote}{note}{quote}\n"
 }
 
 fn standard_for(world: World) -> Standard {
@@ -328,6 +365,7 @@ fn actual_day(day: Bulletin) -> Day {
     hours: day.evidence.map(found => found.hours),
     averages: day.evidence.map(found => found.average?.units),
     worst: if day.verdict is :published(top) { (top.pollutant, top.band, top.index) } else { none },
+    higher: day.proven_worse.map(floor => (Int(floor.pollutant), floor.index)),
     shortfall: if day.verdict is :withheld(shortfall) { shortfall } else { none },
     cuts: day.reductions.map(
       cut => (Int(cut.pollutant), cut.from.units, cut.to.units, cut.is_lower_bound)
@@ -352,6 +390,8 @@ fn check_world(seed: u64) -> List<Day> {
     days = List.filled_by(day_count, day => expected_day(world, outcomes, day))
     expect (seed, period.dates().map(day => actual_day(station.bulletin(day)))) == (seed, days)
     expect Tally.of_period(station, period) == expected_tally(days)
+    expect daily.of_monitor(station, period).map(row => row.line())
+      == List.filled_by(day_count, i => expected_line(world, "m{m}", i, days[i], hot_spots: []))
 
     seen.extend(days)
   }
@@ -371,6 +411,7 @@ test "bulletins and tallies match the model" {
   expect seen.count(day => day.shortfall is some(:worse_than_counted(_, _))) >= 50
   expect seen.count(day => day.shortfall is some(:may_be_over(_))) >= 50
   expect seen.count(day => day.put_over_by is not none) >= 50
+  expect seen.count(day => day.higher is not none) >= 50
   expect seen.count(day => day.cuts.any(cut => cut.3)) >= 50
 }
 
@@ -494,6 +535,11 @@ fn check_neighborhoods(seed: u64) -> List<AreaDay> {
       pooled: expected_tally(days.map(day => day.pooled)),
       hot_spot_days: days.count(day => day.hot_spots.size > 0),
     }
+
+    expect daily.of_neighborhood(area, period).map(row => row.line()) == List.filled_by(
+      day_count,
+      i => expected_line(world, area.pooled.name, i, days[i].pooled, days[i].hot_spots),
+    )
 
     seen.extend(days)
   }
