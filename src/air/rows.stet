@@ -2,7 +2,7 @@
 import time
 import ./monitor { Bulletin, Monitor, Standing }
 import ./neighborhood { Neighborhood }
-import ./tally { Period }
+import ./tally { Period, Tally }
 import ./wording
 
 pub data Row {
@@ -13,6 +13,55 @@ pub data Row {
   pollutant: Text?,  // the one that sets the band, or that puts a day with no band over the limit
   standing: Standing,
   note: Text,  // any hot spots, and then a higher proven index or why there's no band
+}
+
+// Whether the row says what the monitor's bulletin does on the row's date, apart from its note.
+pub spec fn Row.is_true_of(self, station: Monitor) -> Bool {
+  day = station.bulletin(@date)
+  rules = station.rules
+  @name == station.name and @standing == day.standing and match day.verdict {
+    :published(top) => @band == rules.bands.get(top.band)?.name
+      and @index == top.index
+      and @pollutant == rules.pollutants.get(top.pollutant)?.name
+    :withheld(_) => @band is none and @index is none and match day.put_over_by {
+      some(culprit) => @pollutant == rules.pollutants.get(culprit)?.name
+      none => @pollutant is none
+    }
+  }
+}
+
+// A day without a band never passes for a clean one, and a dirty day never lacks its cause.
+pub spec fn Row.is_safe_to_chart(self) -> Bool {
+  (@standing != :within or (@band is not none and @index is not none))
+    and (@standing == :unknown) == (@pollutant is none)
+}
+
+// Whether each day of the period has one row, in order, and there are no others.
+pub spec fn covers(all: [Row], period: Period) -> Bool {
+  all.size == time.days_between(period.first, period.last) + 1
+    and every i, row in all { time.days_between(period.first, row.date) == i }
+}
+
+pub spec fn adds_up_to(all: [Row], counts: Tally) -> Bool {
+  all.count(row => row.standing == :within) == counts.within
+    and all.count(row => row.standing == :over) == counts.over
+    and all.count(row => row.standing == :unknown) == counts.unknown
+}
+
+proof fn counts_agree(all: [Row], station: Monitor, dates: [time.Date]) {
+  require all.size == dates.size
+  require every i, row in all { row.standing == station.bulletin(dates[i]).standing }
+
+  claim all.count(row => row.standing == :within)
+    == dates.count(date => station.bulletin(date).standing == :within)
+  claim all.count(row => row.standing == :over)
+    == dates.count(date => station.bulletin(date).standing == :over)
+  claim all.count(row => row.standing == :unknown)
+    == dates.count(date => station.bulletin(date).standing == :unknown)
+
+  if all.size > 0 {
+    counts_agree(all[..all.size - 1], station, dates[..dates.size - 1])
+  }
 }
 
 fn Row.new(station: Monitor, day: Bulletin, hot_spots: [Text]) -> Row {
@@ -31,14 +80,27 @@ fn Row.new(station: Monitor, day: Bulletin, hot_spots: [Text]) -> Row {
 }
 
 pub fn of_monitor(station: Monitor, period: Period) -> List<Row> {
-  period.dates().map(date => Row(station, station.bulletin(date), hot_spots: []))
+  claim covers(result, period)
+  claim adds_up_to(result, Tally.of_period(station, period))
+  claim every row in result { row.is_true_of(station) and row.is_safe_to_chart() }
+
+  all = period.dates().map(date => Row(station, station.bulletin(date), hot_spots: []))
+  proof counts_agree(all, station, period.dates())
+  all
 }
 
 pub fn of_neighborhood(area: Neighborhood, period: Period) -> List<Row> {
-  period.dates().map(date => {
+  claim covers(result, period)
+  claim adds_up_to(result, area.tally(period).pooled)
+  claim every row in result { row.is_true_of(area.pooled) and row.is_safe_to_chart() }
+
+  all = period.dates().map(date => {
     day = area.bulletin(date)
     Row(area.pooled, day.pooled, day.hot_spots)
   })
+
+  proof counts_agree(all, area.pooled, period.dates())
+  all
 }
 
 pub const headings = "name,date,band,index,pollutant,standing,note\n"
