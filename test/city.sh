@@ -1,6 +1,6 @@
 #!/bin/sh
 # Runs a year of six pollutants at 40 monitors, about two million readings, through the built
-# program, by monitor and then by neighborhood.
+# program, by monitor and then by neighborhood, as bulletins and as a table.
 set -eu
 
 # Every month has nine clean days, one silent day, and then smog.
@@ -28,6 +28,17 @@ expect_count 40 '(365 days): 108 within the limit of Satisfactory, 245 over it, 
 expect_count $((40 * 245)) 'Very Poor (index 362), set by PM2.5, over the limit'
 expect_count $((40 * 12)) 'the evidence is too thin'
 
+# Checks a table of this many monitors or neighborhoods.
+expect_table() {
+  expect_count $(($1 * 365 + 1)) ','
+  expect_count $(($1 * 108)) ',within,'
+  expect_count $(($1 * 245)) ',Very Poor,362,PM2.5,over,'
+  expect_count $(($1 * 12)) '-10,,,,unknown,'
+}
+
+"$PROGRAM" "$(dirname "$0")/../example/standard.json" readings.csv --csv > out
+expect_table 40
+
 # Each day the monitors move on, in pairs, to the next of 20 neighborhoods. They all read the same,
 # so each neighborhood's days are like a monitor's.
 awk 'BEGIN {
@@ -48,3 +59,6 @@ expect_count $((20 * 245)) 'Very Poor (index 362), set by PM2.5, over the limit'
 expect_count $((40 * 245)) ': Very Poor, over the limit'
 expect_count $((40 * 12)) ': no band, unknown'
 expect_count 0 'hot spot'
+
+"$PROGRAM" "$(dirname "$0")/../example/standard.json" readings.csv --neighborhoods neighborhoods.csv --csv > out
+expect_table 20

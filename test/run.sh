@@ -37,6 +37,8 @@ expect_text err 'no such file or folder'
 if [ -w /dev/full ]; then
   expect_exit 3 sh -c '"$@" > /dev/full' sh "$PROGRAM" "$example/standard.json" "$example/readings.csv"
   expect_text err 'the output is incomplete'
+  expect_exit 3 sh -c '"$@" > /dev/full' sh "$PROGRAM" "$example/standard.json" "$example/readings.csv" --csv
+  expect_text err 'the output is incomplete'
 fi
 
 expect_exit 0 "$PROGRAM" --help
