@@ -69,6 +69,34 @@ it has spent in the neighborhood. One that's over the limit, on a day when the n
 it or unknown, is a **hot spot.** The neighborhood's verdict stands, but the bulletin names each hot
 spot, and the tally counts the days that have any.
 
+## A table for a spreadsheet
+
+    tmp/main example/standard.json example/readings.csv --calibration example/calibration.csv --csv
+
+`--csv` prints one table in place of the bulletins and tallies, so it can't go with `--tally-only`.
+There's a row for each monitor and day, or with `--neighborhoods` for each neighborhood and day, in
+the report's order. That command prints [example/report.csv](example/report.csv):
+
+    name,date,band,index,pollutant,standing,note
+    Okhla,2026-11-01,Satisfactory,97,PM10,within,
+    Okhla,2026-11-02,Very Poor,310,PM2.5,over,
+    Okhla,2026-11-03,,,PM2.5,over,"Enough valid hours for 2 pollutants, and a band needs 3."
+
+| Column | Meaning |
+|-|-|
+| `band`, `index` | The published ones, or empty on a day without a band |
+| `pollutant` | The one that sets the band. Without a band, the one that puts the day over the limit, or empty if the day is unknown |
+| `standing` | `within`, `over` or `unknown`. Count days by this, since one without a band may be over |
+| `note` | The bulletin's sentences on any hot spots, and on why the band was withheld or on a higher index that incomplete hours prove |
+
+So **a day with a band may have a note too,** if its other cells alone would look too clean. The
+note of a day with a hot spot begins with `Hot spot:`, which lets you count those days.
+
+The table is UTF-8 with no byte-order mark, and each row ends with a line feed. A cell is quoted only
+if it has a comma, a quote or a line break in it, and its quotes are doubled. Names are otherwise
+written as they are, so import them as text, or a spreadsheet may run one that starts with `=`, `+`,
+`-` or `@` as a formula.
+
 ## Days without a band
 
 A band is withheld if too few pollutants are counted, if none that's required is, or if incomplete
@@ -160,11 +188,14 @@ For neighborhoods, fill a `Placements` by `sheets.with_placements` or `places.ad
 Show the hot spots beside the verdict, as `wording.neighborhood_bulletin_text` does.
 `book.monitors_not_covered(places)` lists the monitors to warn of.
 
+`rows.of_monitor(station, period)` and `rows.of_neighborhood(area, period)` give the table's rows as
+values. To write them as the command does, put each `row.line()` after `rows.headings`.
+
 ## What's proved
 
 The proofs start at the readings and factors that are added to a `Logbook`, and the rows that are
-added to a `Placements`. They end at bulletins and tallies as values, and don't reach the files before
-that, or the text after it.
+added to a `Placements`. They end at bulletins, tallies and the table's rows as values, and don't
+reach the files before that, or the text after it.
 
 - **A monitor holds just what was added for it.** Each reading is filed under its own monitor,
   pollutant and hour, and each factor is kept beside the earlier ones. An addition is refused exactly
@@ -211,6 +242,10 @@ that, or the text after it.
 - **Every hot spot is named and its day counted, and nothing else is.** A bulletin lists just the
   monitors that stand there that day, each judged on just the hours it has spent there. That each
   comes once, in order of name, is only tested.
+- **A monitor or a neighborhood has exactly one row for each day of the period,** in order, and
+  counting its rows by `standing` gives its tally's three counts. Each row has the name, band, index,
+  pollutant and standing of that day's bulletin. One that's within the limit always has a band and an
+  index, and only an unknown one has no pollutant. What its note says is only tested.
 - **These calls always end, and never panic:** `add_reading`, `add_calibration`, `monitors`,
   `bulletin`, `Tally.of_period`, `rolling_average`, `Placements.add`, `gather`, `tally` and
   `monitors_not_covered`.
@@ -234,15 +269,17 @@ discarding don't cover one that a caller builds by hand.
 - The wording, including naming the pollutant, saying "at least" and warning of a higher index. It's
   compared with the same days' bulletins once their gaps are filled with zeros. The lines on hot
   spots and on a neighborhood's monitors are tested by examples.
+- A row's note, including its hot spots and a higher index, and writing the row as a line of CSV.
 - The command: merging its files, choosing the period, printing each monitor or neighborhood under
   its own name, its warnings and their order, and its exit codes.
 
-The tests also compare the library, from CSV to bulletins and tallies, with an independent model on
-800 random networks of up to three monitors, with changing factors and fractional readings, and on
+The tests also compare the library, from CSV to bulletins, tallies and rows, with an independent model
+on 800 random networks of up to three monitors, with changing factors and fractional readings, and on
 1,500 whose monitors move among neighborhoods. A script runs two million readings through the command,
 which takes a second or two and 260 MB, or about three seconds and 280 MB by neighborhood.
 
 Each average is summed afresh, so a long one is slow if `daily` is `highest`. With two pollutants
-averaged over a year, each year of a monitor takes about four seconds.
+averaged over a year, each year of a monitor takes about four seconds. `--csv` holds one monitor's or
+neighborhood's rows at a time, which takes 850 MB for the longest period, of 10,000 years.
 
 NOTES.md has the open questions and the smaller rules.

@@ -23,6 +23,10 @@ expect_exit 0 "$PROGRAM" "$example/standard.json" "$example/readings.csv" \
   --calibration "$example/calibration.csv"
 diff "$example/report.txt" out
 
+expect_exit 0 "$PROGRAM" "$example/standard.json" "$example/readings.csv" \
+  --calibration "$example/calibration.csv" --csv
+diff "$example/report.csv" out
+
 expect_exit 0 "$PROGRAM" "$example/standard.json" "$example/neighborhood-readings.csv" \
   --neighborhoods "$example/neighborhoods.csv"
 diff "$example/neighborhood-report.txt" out
