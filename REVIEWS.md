@@ -1,0 +1,79 @@
+# Reviews
+
+## 2027-01-07, of 987010b
+
+One bug, and some gaps for the owner. Figures use example/standard.json.
+
+### Bug: beside discarded hours, a missing hour reads as cleaner than spotless air
+
+    awk -v last="$LAST" 'BEGIN {
+      print "monitor,time,pollutant,value"
+      for (h = 0; h < 24; h++) {
+        at = sprintf("A,2026-11-01 %02d:00,", h)
+        print at "PM10," 99 + h % 2; print at "NO2," 10 + h % 2; print at "SO2," 10 + h % 2
+        print at "CO," (h < 15 ? 0.1 + h % 2 / 10 : h < 18 ? -999 : h < 23 ? 3 + h % 2 / 10 : last)
+      }
+    }' > day.csv
+    tmp/main example/standard.json day.csv --csv
+
+CO has fifteen clean hours, three impossible ones, five at about 3, and then the hour `LAST`.
+
+| `LAST` | What the program did |
+|-|-|
+| `0`, spotless | `A,2026-11-01,Moderate,107,CO,over,` |
+| blank, missing | `A,2026-11-01,Satisfactory,100,PM10,within,` |
+
+**The right answer** for the blank isn't a band within the limit. The spec says that a missing hour
+never counts as clean air, and rule 1 of NOTES.md that a bulletin or a row with a band never reads as
+cleaner than it would if its missing hours had been spotless. Here any possible reading in that hour
+puts the day over the limit, yet with none it's counted as within, and its row has no note.
+
+It happens beside stuck hours too, and with a 24-hour average. Take PM10 at 300 and 301 in turn, and
+NO2 and SO2 as above. PM2.5 has fifteen hours at 180 and 181 in turn, one missing, and eight stuck at
+5 (or impossible). The program gives Poor, index 251, with a note of "276 or more". With 0 in the
+missing hour, it gives Very Poor, index 338.
+
+Both answers follow README.md's "Days without a band", so its rules and rule 1 disagree on such days.
+
+### Gaps for the owner to decide
+
+Each follows the rules as they're written, and some were settled before, but each could hurt a user.
+
+1. **A neighborhood's row can hide a monitor that may be in smog.** Park reads PM2.5 at about 20, and
+   Market is pinned at 999 all day, with their other pollutants clean. The row is
+   `Saket,2026-11-01,Good,34,PM2.5,within,`. Only the bulletin says "Monitor Market: no band,
+   unknown", and it doesn't say why. Should the note name a monitor that may be over?
+2. **Readings that are too high to be possible raise no doubt.** With PM2.5 at about 2,100 all day,
+   where `max_possible` is 2,000, and three clean pollutants, the day is Good and within the limit,
+   with no note. Pinned at 999, it would be unknown. Should such hours withhold a band too?
+3. **A stuck afternoon of an 8-hour pollutant is diluted by the night.** O3 is stuck at 180 from 06:00
+   to 17:00, and about 10 otherwise. The day is Good and within the limit, since its 24-hour mean is
+   95. If those hours vary by 1, it's Poor. Should the doubt go by the pollutant's own average?
+4. **A band over the limit can be far too clean, and its cuts too few.** With PM10 at about 150 and
+   PM2.5 pinned at 999 all day, the row is Moderate with no note. With fifteen hours of PM2.5 at about
+   90 instead, the bulletin says to cut only PM10 to reach Satisfactory, and that cut gives an unknown
+   day. Should the bulletin and the note name the doubtful pollutant?
+5. **A mistyped monitor in a row of neighborhoods gets no warning.** After `Market,Saket,2026-01-01`,
+   the row `market,Okhla,2026-10-01` leaves Market's smog in Saket, and Okhla unknown. Should a placed
+   monitor with no readings be warned of, as one with factors is?
+6. **One mistyped year sets everyone's period.** In a year of 40 monitors, one row dated 2062 adds
+   12,785 days to each tally, with no warning. One dated 0026 makes a run of one second take two
+   minutes. Should a long stretch with no readings be warned of?
+7. **A file that's cut inside its last number is believed.** After 23 hours of PM2.5 at about 55, a
+   last 412 cut to 4 turns Moderate into Satisfactory. Should a missing final line feed be warned of?
+8. **A name such as `=1+1` goes into the table as it is,** as the ticket asks, and a spreadsheet may
+   run it.
+9. **A `Monitor` that's built by hand skips the screening,** so 24 hours of zeros are published as Good.
+
+### What else was tried, and held
+
+- A model written for this review agreed with the command on 1,500 random standards and networks, half
+  of them by neighborhood: every byte of `--csv`, with its notes, and every tally. They had shuffled
+  and overlapping files, moves, changing factors, stuck runs, leap days and dates before 1970.
+- About 180 odd inputs were read rightly or refused, with no panic: numbers, times, Hindi and quoted
+  names, byte-order marks, line endings, repeated columns, factors, options and the standard's bounds.
+  So were the same file twice, a link, a pipe and the command's own table as its input.
+- Two million readings took under 4 seconds, whether in one file or 14,600, with 365 files of
+  factors, in one neighborhood or moving daily among 272. So did 50,000 monitors. A monitor's year
+  with two year-long averages took 3.4 seconds, as README.md says.
+- README.md's example for the library runs.
