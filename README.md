@@ -197,48 +197,58 @@ The proofs start at the readings and factors that are added to a `Logbook`, and 
 added to a `Placements`. They end at bulletins, tallies and the table's rows as values, and don't
 reach the files before that, or the text after it.
 
+Below, a pollutant is *counted* if it has enough valid hours that day. Its *proven figure* is its
+average with every hour that isn't valid taken as zero. It's *known* to be above a band if its counted
+average or its proven figure is.
+
 - **A monitor holds just what was added for it.** Each reading is filed under its own monitor,
   pollutant and hour, and each factor is kept beside the earlier ones. An addition is refused exactly
   if its pollutant is unknown or it contradicts an earlier one, and then nothing changes. Each
-  monitor is listed once, in order of name. Those to warn of are exactly the ones that a factor has
-  named and no reading has.
+  monitor is listed once, in order of name. The monitors with factors but no readings, which get a
+  warning, are found exactly.
 - **A reading is discarded exactly if it's impossible or stuck.** It's stuck if it's one of
   `stuck_hours` or more equal readings with no other possible reading between them on the clock,
   whatever order they arrived in. So a sensor that's frozen for that long is never believed, and a
   possible value that came fewer times is always kept.
-- **A missing hour never counts as clean air.** An average is the mean of its valid hours alone, and
-  is never below the lowest of them. A valid hour is that hour's reading times the factor then in
-  force, rounded up. A day's counts of valid, stuck, impossible and missing hours are exact.
+- **A missing hour never counts as clean air. This is proved of each average, but not of the day's
+  band.** An average is the mean of its valid hours alone, and is never below the lowest of them. A
+  valid hour is that hour's reading times the factor then in force, rounded up. A day's counts of
+  valid, stuck, impossible and missing hours are exact. But if a pollutant also has stuck or
+  impossible hours, a missing one can give the day a cleaner band than a reading of zero would, and
+  even bring it within the limit. That's an open bug, in [REVIEWS.md](REVIEWS.md).
 - **No band is published without the required valid hours and pollutants.** Nor is one published if
-  the valid hours of any pollutant, however few, prove a worse one. Apart from the rule on stuck or
-  uncounted hours below, it's withheld for no other reason, and the reason that's given is true.
+  any pollutant's proven figure is in a worse one. Apart from the rule on stuck or uncounted hours
+  below, it's withheld for no other reason, and the reason that's given is true.
 - **The worst pollutant sets the band.** No counted pollutant has a higher index or band than the one
   that's named, and a tie goes to the first. An index is the table's line, rounded up. It lies in its
-  band's range (the last has no ceiling), and a higher concentration never scores lower. If hours that
-  are too few to count prove a higher index, the bulletin holds that one too, as `proven_worse`.
-- **The reductions are just enough.** Every pollutant that's known to be above the next cleaner band
-  gets exactly one, and no other gets any. It brings that pollutant's figure into the band, and a
-  smaller one wouldn't. If all are made and no average rises above its pollutant's figure, any band
-  that's then published is cleaner. A cut is marked as a minimum exactly if the pollutant has no
-  average, or its incomplete hours prove a higher figure. What the missing hours held is unknown, so
-  such a cut may not be enough for the real air.
-- **Every day of a period is counted exactly once.** It's over exactly when some pollutant's counted
-  average, or the figure that its valid hours prove, is over the limit. If it has no band, the
-  bulletin then holds the pollutant with the highest known index, the first on a tie. It's within the
-  limit exactly when it has a band that is, and any other day is unknown.
+  band's range (the last has no ceiling), and a higher concentration never scores lower. If a proven
+  figure has a higher index, the bulletin holds that one too, as `proven_worse`.
+- **The reductions are just enough for what's known.** On a day with a band, each pollutant that's
+  known to be above the next cleaner band gets one cut, and no other gets any. The cut brings it into
+  that band, and a smaller one wouldn't. If all are made, and no other pollutant turns out higher than
+  it was known to be, the day has a cleaner band or none. A cut is marked as a minimum exactly if the
+  pollutant isn't counted, or its proven figure is above its average. The hours that aren't valid may
+  have been dirtier, so the real air may need larger cuts, or cuts to other pollutants.
+- **Every day of a period is counted exactly once.** It's over exactly when some pollutant is known
+  to be over the limit. If such a day has no band, the bulletin holds the pollutant with the highest
+  known index, the first on a tie. A day is within the limit exactly when it has a band that is, and
+  any other day is unknown.
 - **No day is within the limit while its stuck or uncounted hours say otherwise,** by the two means
-  in "Days without a band". A band is withheld for that reason only if it would have been published
-  as within the limit, and the first such pollutant is the one that's named. Averages, proven figures,
-  indexes and reductions come from valid hours alone.
+  in "Days without a band". Those cover the whole day, so they can miss a peak of a few hours, and they
+  leave out impossible readings, however high. A band is withheld for this reason only if it would
+  have been within the limit, and the first such pollutant is the one that's named. Averages, proven
+  figures, indexes and reductions come from valid hours alone.
 - **A monitor stands where its latest row puts it.** A row is refused exactly if it contradicts an
   earlier one, and then nothing changes. Each neighborhood that a row names is listed once, in order
-  of name, and no other is. The monitors to warn of are exactly those with a reading before any row.
+  of name, and no other is. The monitors with a reading before their first row, or with readings and
+  no row, which get a warning, are found exactly.
 - **A neighborhood's valid hour comes only from valid readings of monitors standing there in that
   hour, and lies between their lowest and highest.** Every hour is pooled by the four rules in
   "Neighborhoods", from all the monitors that stand there, each taken once.
 - **A neighborhood's days are judged as a monitor's.** Its bulletin and its counts are exactly those
   of a monitor with its pooled hours, so the rules above on averages, bands, reductions and days
-  hold of them too.
+  hold of the pooled hours. One monitor's stuck or missing hour leaves no trace in those if another's
+  is valid, so a neighborhood can be within the limit, with no hot spot, while a monitor is stuck high.
 - **Every hot spot is named and its day counted, and nothing else is.** A bulletin lists just the
   monitors that stand there that day, each judged on just the hours it has spent there. That each
   comes once, in order of name, is only tested.
@@ -260,15 +270,16 @@ discarding don't cover one that a caller builds by hand.
 - A lower-level function panics if its arguments don't fit together, such as evidence for the wrong
   number of pollutants. So does `rolling_average` if its hour is within a year of either end of an
   Int, which no date is.
-- The wording's lookups of bands and pollutants are guarded.
+- The wording's and the rows' lookups of bands and pollutants are guarded.
 
 ## What's only tested
 
 - Reading JSON and CSV, including times, numbers, blanks, extra columns and line breaks in cells,
   and which message a refusal gives.
 - The wording, including naming the pollutant, saying "at least" and warning of a higher index. It's
-  compared with the same days' bulletins once their gaps are filled with zeros. The lines on hot
-  spots and on a neighborhood's monitors are tested by examples.
+  compared with the same days' bulletins once their gaps are filled with zeros, but only on days with
+  no stuck or impossible hours. The lines on hot spots and on a neighborhood's monitors are tested by
+  examples.
 - A row's note, including its hot spots and a higher index, and writing the row as a line of CSV.
 - The command: merging its files, choosing the period, printing each monitor or neighborhood under
   its own name, its warnings and their order, and its exit codes.
