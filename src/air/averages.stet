@@ -1,7 +1,7 @@
 // Rolling averages over the hours that are valid.
 import ./scale { Concentration, Thousandths }
 import ./screening { Hour }
-import ./series { Series }
+import ./series { Series, Status }
 import ./standard { Pollutant, Span }
 
 // An hour that a period can end with. It leaves out only the very ends of an Int, which no date is
@@ -22,26 +22,105 @@ pub spec fn total_in(series: Series, last: Hour, span: Int) -> Int {
   range_list(last - span + 1, last + 1).sum(hour => (valid_value(series, hour) else 0).units)
 }
 
-internal data Window { total: Thousandths, hours: Int }
+pub spec fn stuck_hours_in(series: Series, last: Hour, span: Int) -> Int {
+  range_list(last - span + 1, last + 1).count(hour => series.hours.get(hour) is some(:stuck(_)))
+}
+
+pub spec fn stuck_total_in(series: Series, last: Hour, span: Int) -> Int {
+  range_list(last - span + 1, last + 1)
+    .sum(hour => if series.hours.get(hour) is some(:stuck(value)) { value.units } else { 0 })
+}
+
+// The number of the hours that have this status, where none is a missing hour.
+pub spec fn hours_with(series: Series, last: Hour, span: Int, status: Status?) -> Int {
+  range_list(last - span + 1, last + 1).count(hour => series.hours.get(hour) == status)
+}
+
+type Hours = Int where 0 <= it <= 8784
+
+// All that a figure needs to know about some hours in a row.
+internal data Window {
+  span: Span,
+  valid: Hours,
+  stuck: Hours,
+  impossible: Hours,
+  missing: Hours,
+  valid_total: Thousandths,
+  stuck_total: Thousandths,
+}
+  where valid + stuck + impossible + missing == span,
+    0 <= valid_total.units <= valid * 1_000_000_000_000,
+    0 <= stuck_total.units <= stuck * 1_000_000_000_000
 
 internal fn window(series: Series, last: EndHour, span: Span) -> Window {
-  claim result.hours == valid_hours_in(series, last, span)
-  claim result.total.units == total_in(series, last, span)
-  claim 0 <= result.hours <= span
-  claim 0 <= result.total.units <= result.hours * 1_000_000_000_000
+  claim result.span == span
+  claim result.valid == valid_hours_in(series, last, span)
+  claim result.stuck == stuck_hours_in(series, last, span)
+  claim result.impossible == hours_with(series, last, span, :impossible)
+  claim result.missing == hours_with(series, last, span, none)
+  claim result.valid_total.units == total_in(series, last, span)
+  claim result.stuck_total.units == stuck_total_in(series, last, span)
 
-  var total: Thousandths = 0, valid_hours = 0
-  for hour in last - span + 1..last + 1 {
-    concentration = series.valid_at(hour) else continue
-    total += concentration
-    valid_hours += 1
+  first = last - span + 1
+  var valid = 0, stuck = 0, impossible = 0, missing = 0
+  var valid_total: Thousandths = 0, stuck_total: Thousandths = 0
+  for hour in first..last + 1 {
+    invariant valid + stuck + impossible + missing == hour - first
+    invariant valid_total.units
+      == range_list(first, hour).sum(done => (valid_value(series, done) else 0).units)
+    invariant stuck_total.units
+      == range_list(first, hour)
+        .sum(done => if series.hours.get(done) is some(:stuck(value)) { value.units } else { 0 })
+
+    match series.hours.get(hour) {
+      some(:valid(concentration)) => {
+        valid += 1
+        valid_total += concentration
+      }
+      some(:stuck(concentration)) => {
+        stuck += 1
+        stuck_total += concentration
+      }
+      some(:impossible) => impossible += 1
+      none => missing += 1
+    }
   }
 
-  Window { total, hours: valid_hours }
+  Window { span, valid, stuck, impossible, missing, valid_total, stuck_total }
+}
+
+// The window as it would be if its stuck hours were valid.
+internal fn Window.trusting_stuck(self) -> Window {
+  Window {
+    ..self,
+    valid: @valid + @stuck,
+    stuck: 0,
+    valid_total: @valid_total + @stuck_total,
+    stuck_total: 0,
+  }
+}
+
+// The mean of the valid hours, or none if there are fewer than `min_hours`. It's rounded up to a
+// thousandth, which never moves it across a breakpoint.
+internal fn Window.mean(self, min_hours: Span = 1) -> Concentration? {
+  claim (result is not none) == (@valid >= min_hours)
+  claim if result is some(mean) {
+    (mean.units - 1) * @valid < @valid_total.units <= mean.units * @valid
+  }
+
+  if @valid < min_hours { return none }
+  @valid_total.div(@valid, :ceiling)
+}
+
+// The least that the true average could be, whatever the other hours held. It's a reason to
+// distrust a cleaner figure, and is never a figure to publish a band from.
+internal fn Window.lower_bound(self) -> Concentration {
+  claim (result.units - 1) * @span < @valid_total.units <= result.units * @span
+
+  @valid_total.div(@span, :ceiling)
 }
 
 // The average of the period that ends with the hour `last`, or none if it has too few valid hours.
-// It's rounded up to a thousandth, which never moves it across a breakpoint.
 pub fn rolling_average(pollutant: Pollutant, series: Series, last: EndHour) -> Concentration? {
   claim never panics
   claim terminates
@@ -51,21 +130,7 @@ pub fn rolling_average(pollutant: Pollutant, series: Series, last: EndHour) -> C
   claim (result is not none) == (count >= pollutant.min_hours_per_average)
   claim if result is some(mean) { (mean.units - 1) * count < total <= mean.units * count }
 
-  found = window(series, last, pollutant.average_hours)
-  if found.hours < pollutant.min_hours_per_average { return none }
-  found.total.div(found.hours, :ceiling)
-}
-
-// The least that the period's true average could be, whatever the other hours held. It's a reason
-// to distrust a cleaner figure, and is never a figure to publish a band from.
-pub fn lower_bound(pollutant: Pollutant, series: Series, last: EndHour) -> Concentration {
-  claim never panics
-  claim terminates
-
-  spec span = pollutant.average_hours
-  claim (result.units - 1) * span < total_in(series, last, span) <= result.units * span
-
-  window(series, last, pollutant.average_hours).total.div(pollutant.average_hours, :ceiling)
+  window(series, last, pollutant.average_hours).mean(pollutant.min_hours_per_average)
 }
 
 // However many hours are missing, an average is never cleaner than all of its valid hours.

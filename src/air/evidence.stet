@@ -1,9 +1,12 @@
 // What one pollutant's readings say about one day.
 import time
-import ./averages { EndHour, Window, lower_bound, rolling_average, total_in, valid_hours_in }
-import ./scale { Concentration, Thousandths, band_of }
+import ./averages {
+  Window, hours_with, rolling_average, stuck_hours_in, stuck_total_in, total_in, valid_hours_in,
+  window,
+}
+import ./scale { Concentration, band_of }
 import ./screening { Hour }
-import ./series { Series, Status }
+import ./series { Series }
 import ./standard { Pollutant }
 
 pub data HourCounts { valid: Int = 0, stuck: Int = 0, impossible: Int = 0, missing: Int = 0 }
@@ -55,21 +58,6 @@ pub spec fn has_enough_hours(pollutant: Pollutant, series: Series, date: time.Da
     }
 }
 
-// The number of the hours in `from..to` that have this status, where none is a missing hour.
-pub spec fn hours_with(series: Series, from: Int, to: Int, status: Status?) -> Int {
-  range_list(from, to).count(hour => series.hours.get(hour) == status)
-}
-
-pub spec fn stuck_hours_in(series: Series, from: Int, to: Int) -> Int {
-  range_list(from, to).count(hour => series.hours.get(hour) is some(:stuck(_)))
-}
-
-// The sum of those hours, in thousandths.
-pub spec fn stuck_total_in(series: Series, from: Int, to: Int) -> Int {
-  range_list(from, to)
-    .sum(hour => if series.hours.get(hour) is some(:stuck(value)) { value.units } else { 0 })
-}
-
 // Whether the day's own hours that are too few to count, or its valid and stuck hours together,
 // have a mean above this band. Nothing is above the last band.
 pub spec fn may_be_above(
@@ -82,43 +70,17 @@ pub spec fn may_be_above(
   top = pollutant.breakpoints[band].units
   valid = valid_hours_in(series, last_hour(date), 24)
   valid_total = total_in(series, last_hour(date), 24)
-  stuck = stuck_hours_in(series, first_hour(date), last_hour(date) + 1)
-  stuck_total = stuck_total_in(series, first_hour(date), last_hour(date) + 1)
+  stuck = stuck_hours_in(series, last_hour(date), 24)
+  stuck_total = stuck_total_in(series, last_hour(date), 24)
   (not has_enough_hours(pollutant, series, date) and valid_total > top * valid)
     or (stuck > 0 and valid_total + stuck_total > top * (valid + stuck))
 }
 
 pub spec fn HourCounts.describe(self, series: Series, date: time.Date) -> Bool {
-  (from, to) = (first_hour(date), last_hour(date) + 1)
   @valid == valid_hours_in(series, last_hour(date), 24)
-    and @stuck == stuck_hours_in(series, from, to)
-    and @impossible == hours_with(series, from, to, :impossible)
-    and @missing == hours_with(series, from, to, none)
-}
-
-fn count_hours(series: Series, date: time.Date) -> HourCounts {
-  claim result.describe(series, date)
-  claim result.valid + result.stuck + result.impossible + result.missing == 24
-
-  var counts = HourCounts {}
-  for hour in first_hour(date)..last_hour(date) + 1 {
-    invariant counts.valid + counts.stuck + counts.impossible + counts.missing
-      == hour - first_hour(date)
-    invariant counts.valid == range_list(first_hour(date), hour)
-      .count(done => averages.valid_value(series, done) is not none)
-    invariant counts.stuck == stuck_hours_in(series, first_hour(date), hour)
-    invariant counts.impossible == hours_with(series, first_hour(date), hour, :impossible)
-    invariant counts.missing == hours_with(series, first_hour(date), hour, none)
-
-    match series.hours.get(hour) {
-      some(:valid(_)) => counts.valid += 1
-      some(:stuck(_)) => counts.stuck += 1
-      some(:impossible) => counts.impossible += 1
-      none => counts.missing += 1
-    }
-  }
-
-  counts
+    and @stuck == stuck_hours_in(series, last_hour(date), 24)
+    and @impossible == hours_with(series, last_hour(date), 24, :impossible)
+    and @missing == hours_with(series, last_hour(date), 24, none)
 }
 
 fn first_end(pollutant: Pollutant, date: time.Date) -> Hour {
@@ -128,96 +90,17 @@ fn first_end(pollutant: Pollutant, date: time.Date) -> Hour {
   }
 }
 
-fn highest_average(
-  pollutant: Pollutant,
-  series: Series,
-  from: EndHour,
-  to: EndHour,
-) -> Concentration? {
-  claim every last in from..to {
-    if rolling_average(pollutant, series, last) is some(mean) {
-      result is some(top) and mean <= top
-    }
-  }
-
-  claim result is none
-    or any last in from..to { rolling_average(pollutant, series, last) == result }
-
-  var highest: Concentration? = none
-  for last in from..to {
-    mean = rolling_average(pollutant, series, last) else continue
-    highest = max(mean, highest else mean)
-  }
-
-  highest
-}
-
-fn highest_lower_bound(
-  pollutant: Pollutant,
-  series: Series,
-  from: EndHour,
-  to: EndHour,
-) -> Concentration {
-  claim every last in from..to {
-    total_in(series, last, pollutant.average_hours) <= result.units * pollutant.average_hours
-  }
-
-  claim result == 0 or any last in from..to {
-    (result.units - 1) * pollutant.average_hours < total_in(series, last, pollutant.average_hours)
-  }
-
-  var highest: Concentration = 0
-  for last in from..to { highest = max(highest, lower_bound(pollutant, series, last)) }
-  highest
-}
-
-fn stuck_window(series: Series, date: time.Date) -> Window {
-  claim result.hours == stuck_hours_in(series, first_hour(date), last_hour(date) + 1)
-  claim result.total.units == stuck_total_in(series, first_hour(date), last_hour(date) + 1)
-  claim 0 <= result.hours <= 24 and 0 <= result.total.units <= result.hours * 1_000_000_000_000
-
-  var total: Thousandths = 0, hours = 0
-  for hour in first_hour(date)..last_hour(date) + 1 {
-    some(:stuck(concentration)) = series.hours.get(hour) else continue
-    total += concentration
-    hours += 1
-  }
-
-  Window { total, hours }
-}
-
-fn band_of_mean(pollutant: Pollutant, total: Thousandths, hours: Int) -> Size {
-  require 0 < hours, 0 <= total.units <= hours * 1_000_000_000_000
-
-  claim result < pollutant.breakpoints.size
-  claim every band in 0..pollutant.breakpoints.size - 1 {
-    (result > band) == (total.units > pollutant.breakpoints[band].units * hours)
-  }
-
-  band_of(pollutant.breakpoints, total.div(hours, :ceiling))
+// The period's average, if it has enough valid hours, and so does the day that it stands for.
+fn counted_figure(pollutant: Pollutant, day: Window, period: Window) -> Concentration? {
+  if day.valid < pollutant.min_hours_per_day { return none }
+  period.mean(pollutant.min_hours_per_average)
 }
 
 // The two means are taken separately, so that a sensor frozen low can't dilute dirty valid hours.
-fn suspected_band(pollutant: Pollutant, series: Series, date: time.Date, is_counted: Bool) -> Size {
-  proved require is_counted == has_enough_hours(pollutant, series, date)
-
-  claim every band: Size {
-    (result > band) == may_be_above(pollutant, series, date, band)
-  }
-
-  valid = averages.window(series, last_hour(date), 24)
-  stuck = stuck_window(series, date)
-  var worst: Size = 0
-  if not is_counted and valid.hours > 0 {
-    worst = band_of_mean(pollutant, valid.total, valid.hours)
-  }
-
-  if stuck.hours > 0 {
-    worst =
-      max(worst, band_of_mean(pollutant, valid.total + stuck.total, valid.hours + stuck.hours))
-  }
-
-  worst
+fn doubt_by_means(day: Window, is_counted: Bool) -> Concentration {
+  valid = if is_counted { none } else { day.mean() }
+  with_stuck = if day.stuck > 0 { day.trusting_stuck().mean() } else { none }
+  max(valid else 0, with_stuck else 0)
 }
 
 pub fn Evidence.new(pollutant: Pollutant, series: Series, date: time.Date) -> Evidence {
@@ -225,6 +108,8 @@ pub fn Evidence.new(pollutant: Pollutant, series: Series, date: time.Date) -> Ev
   claim terminates
 
   claim result.hours.describe(series, date)
+  claim result.hours.valid + result.hours.stuck + result.hours.impossible + result.hours.missing
+    == 24
   claim (result.average is not none) == has_enough_hours(pollutant, series, date)
 
   // The day's figure is the highest of the averages that can stand for it.
@@ -258,19 +143,24 @@ pub fn Evidence.new(pollutant: Pollutant, series: Series, date: time.Date) -> Ev
     (result.suspected_band > band) == may_be_above(pollutant, series, date, band)
   }
 
-  hours = count_hours(series, date)
-  (from, to) = (first_end(pollutant, date), last_hour(date) + 1)
-  is_complete = hours.valid >= pollutant.min_hours_per_day
-  average = if is_complete { highest_average(pollutant, series, from, to) } else { none }
-  is_counted = average is not none
+  day = window(series, last_hour(date), 24)
+  var average: Concentration? = none, at_least: Concentration = 0
+  for last in first_end(pollutant, date)..last_hour(date) + 1 {
+    period = window(series, last, pollutant.average_hours)
+    if counted_figure(pollutant, day, period) is some(mean) { average = max(mean, average else 0) }
+    at_least = max(at_least, period.lower_bound())
+  }
+
+  doubt = doubt_by_means(day, is_counted: average is not none)
   Evidence {
-    hours,
-    average,
-    at_least: highest_lower_bound(pollutant, series, from, to),
-    suspected_band: if hours.stuck > 0 or (not is_counted and hours.valid > 0) {
-      suspected_band(pollutant, series, date, is_counted)
-    } else {
-      0
+    hours: HourCounts {
+      valid: day.valid,
+      stuck: day.stuck,
+      impossible: day.impossible,
+      missing: day.missing,
     },
+    average,
+    at_least,
+    suspected_band: band_of(pollutant.breakpoints, doubt),
   }
 }
