@@ -6,6 +6,8 @@ import ./monitor { Monitor }
 import ./rows
 import ./samples { date, delhi, hours_of, monitor_with }
 import ./scale { Concentration, Thousandths }
+import ./series { Status }
+import ./standard { Pollutant }
 import ./tally { Period }
 import ./wording
 
@@ -110,4 +112,73 @@ test "worse air never takes a patchy day out of the count of days over the limit
   }
 
   expect bands_lost >= 20
+}
+
+// A monitor whose PM2.5 has spells of every kind of hour, on 2026-11-01 and the day before, and is
+// averaged by rules that are drawn too. Its PM10 is whole, and is enough for a band.
+fn faulty_monitor(edit rng: random.Rng) -> Monitor {
+  var station = monitor_with([[], hours_of(24, Concentration(Thousandths(rng.below(150))))])
+  station.rules.min_pollutants = 1
+  span = [3, 8, 24][rng.below(3)]
+  station.rules.pollutants[0] = Pollutant {
+    ..station.rules.pollutants[0],
+    average_hours: span,
+    daily: if span == 24 and rng.below(2) == 0 { :closing } else { :highest },
+    min_hours_per_average: span - rng.below(span / 2 + 1),
+    min_hours_per_day: 8 + rng.below(9),
+  }
+
+  midnight = first_hour(date("2026-11-01"))
+  var hour = midnight - 24
+  while hour < midnight + 24 {
+    level = Concentration(Thousandths.units(rng.below([20_000, 200_000][rng.below(2)])))
+    status: Status? = match rng.below(8) {
+      0 | 1 => none
+      2 => :stuck(level)
+      3 => :impossible
+      else => :valid(level)
+    }
+
+    for _ in 0..1 + rng.below(5) {
+      if status is some(found) { station.series[0].hours[hour] = found }
+      hour += 1
+    }
+  }
+
+  station
+}
+
+fn row_of(station: Monitor) -> rows.Row {
+  day = date("2026-11-01")
+  rows.of_monitor(station, Period { first: day, last: day })[0]
+}
+
+// Whether the day's bulletin and its row both have these words.
+fn says(station: Monitor, words: Str) -> Bool {
+  wording.bulletin_text(station, date("2026-11-01")).contains(words)
+    and row_of(station).note.contains(words)
+}
+
+test "whatever is stuck or impossible, gaps never read as cleaner than spotless air" {
+  var rng = random.new(4), put_over = 0, higher_indexes = 0
+  day = date("2026-11-01")
+  for _ in 0..4000 {
+    station = faulty_monitor(edit rng)
+    (patchy, spotless) = (station.bulletin(day), with_spotless_gaps(station).bulletin(day))
+    if spotless.standing == :over {
+      expect patchy.standing == :over
+      if patchy.verdict is :withheld(_) { put_over += 1 }
+    }
+
+    :published(headline) = patchy.verdict else continue
+    :published(least) = spotless.verdict else continue
+    expect least.band <= headline.band
+    index = (spotless.proven_worse else least).index
+    if index > headline.index {
+      higher_indexes += 1
+      expect says(station, "puts the index at {index} or more")
+    }
+  }
+
+  expect put_over >= 20 and higher_indexes >= 20
 }
