@@ -8,8 +8,10 @@
 
 ## What must always hold
 
-1. A missing hour never counts as clean air. A bulletin or a row with a band never reads as cleaner
-   than it would if its missing hours had been spotless.
+1. A missing hour never counts as clean air. Whatever hours are stuck or impossible, a bulletin or a
+   row with a band never reads as cleaner than it would if its missing hours had been spotless, and a
+   day that would then be over is over. "Spotless" means a valid zero put in after screening and
+   pooling.
 2. A stuck or impossible reading enters no published figure, and no other reading is thrown away.
 3. No band is published without the required number of valid hours and pollutants.
 4. The worst pollutant sets the band, and the bulletin names it.

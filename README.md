@@ -110,9 +110,15 @@ These means are of the day's own 24 hours, calibrated and rounded as usual, and 
 first such pollutant in the standard. Readings can't tell smog from a broken sensor, so **a sensor
 frozen high makes clean days unknown.**
 
+A pollutant is *counted* if the day has enough valid hours, and so does an average that could stand
+for it. Its *proven figure* is what its valid hours prove, however few they are. That's the higher of:
+
+- its average with every hour that isn't valid taken as zero; and
+- the figure at which it would be counted, if any, were all its missing hours valid zeros. Stuck and
+  impossible hours stay out of that average.
+
 A day without a band counts as over the limit if any pollutant is known to be, by its counted average
-or by the figure that its incomplete hours prove, which takes all the other hours as spotless. Stuck
-hours prove nothing. The bulletin names the pollutant with the highest known index, the first on a
+or its proven figure. Stuck hours prove nothing. The bulletin names the pollutant with the highest known index, the first on a
 tie, and gives no overall index and no reductions. Any other day without a band is unknown.
 
 An average belongs to the day on which it ends. An 8-hour average that ends at 01:00 is mostly the day
@@ -197,9 +203,7 @@ The proofs start at the readings and factors that are added to a `Logbook`, and 
 added to a `Placements`. They end at bulletins, tallies and the table's rows as values, and don't
 reach the files before that, or the text after it.
 
-Below, a pollutant is *counted* if it has enough valid hours that day. Its *proven figure* is its
-average with every hour that isn't valid taken as zero. It's *known* to be above a band if its counted
-average or its proven figure is.
+Below, a pollutant is *known* to be above a band if its counted average or its proven figure is.
 
 - **A monitor holds just what was added for it.** Each reading is filed under its own monitor,
   pollutant and hour, and each factor is kept beside the earlier ones. An addition is refused exactly

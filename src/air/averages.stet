@@ -89,6 +89,11 @@ internal fn window(series: Series, last: EndHour, span: Span) -> Window {
   Window { span, valid, stuck, impossible, missing, valid_total, stuck_total }
 }
 
+// The window as it would be if its missing hours were valid zeros.
+internal fn Window.with_spotless_gaps(self) -> Window {
+  Window { ..self, valid: @valid + @missing, missing: 0 }
+}
+
 // The window as it would be if its stuck hours were valid.
 internal fn Window.trusting_stuck(self) -> Window {
   Window {

@@ -58,6 +58,29 @@ pub spec fn has_enough_hours(pollutant: Pollutant, series: Series, date: time.Da
     }
 }
 
+// The number of hours that would be valid if the missing ones were spotless.
+spec fn spotless_hours_in(series: Series, last: Hour, span: Int) -> Int {
+  valid_hours_in(series, last, span) + hours_with(series, last, span, none)
+}
+
+// Whether the valid hours prove that the average that ends with `last` is above this many
+// thousandths. Either it is with zeros in all its other hours, or it would be counted and be above
+// with zeros in just the missing ones.
+pub spec fn is_proven_above(
+  pollutant: Pollutant,
+  series: Series,
+  date: time.Date,
+  last: Hour,
+  level: Int,
+) -> Bool {
+  total = total_in(series, last, pollutant.average_hours)
+  hours = spotless_hours_in(series, last, pollutant.average_hours)
+  total > level * pollutant.average_hours
+    or (spotless_hours_in(series, last_hour(date), 24) >= pollutant.min_hours_per_day
+      and hours >= pollutant.min_hours_per_average
+      and total > level * hours)
+}
+
 // Whether the day's own hours that are too few to count, or its valid and stuck hours together,
 // have a mean above this band. Nothing is above the last band.
 pub spec fn may_be_above(
@@ -96,6 +119,13 @@ fn counted_figure(pollutant: Pollutant, day: Window, period: Window) -> Concentr
   period.mean(pollutant.min_hours_per_average)
 }
 
+// Zeros in the missing hours may complete an average that leaves out the stuck and impossible ones,
+// and is higher for that.
+fn proven_figure(pollutant: Pollutant, day: Window, period: Window) -> Concentration {
+  spotless = counted_figure(pollutant, day.with_spotless_gaps(), period.with_spotless_gaps())
+  max(period.lower_bound(), spotless else 0)
+}
+
 // The two means are taken separately, so that a sensor frozen low can't dilute dirty valid hours.
 fn doubt_by_means(day: Window, is_counted: Bool) -> Concentration {
   valid = if is_counted { none } else { day.mean() }
@@ -125,18 +155,16 @@ pub fn Evidence.new(pollutant: Pollutant, series: Series, date: time.Date) -> Ev
       }
   }
 
-  // The lower bound is all that the valid hours prove, and no more.
+  // The proven figure is all that the valid hours prove, and no more.
   claim every last in first_hour(date)..last_hour(date) + 1 {
     if stands_for(pollutant, date, last) {
-      total_in(series, last, pollutant.average_hours)
-        <= result.at_least.units * pollutant.average_hours
+      not is_proven_above(pollutant, series, date, last, result.at_least.units)
     }
   }
 
   claim result.at_least == 0 or any last in first_hour(date)..last_hour(date) + 1 {
     stands_for(pollutant, date, last)
-      and (result.at_least.units - 1) * pollutant.average_hours
-        < total_in(series, last, pollutant.average_hours)
+      and is_proven_above(pollutant, series, date, last, result.at_least.units - 1)
   }
 
   claim every band: Size {
@@ -148,7 +176,7 @@ pub fn Evidence.new(pollutant: Pollutant, series: Series, date: time.Date) -> Ev
   for last in first_end(pollutant, date)..last_hour(date) + 1 {
     period = window(series, last, pollutant.average_hours)
     if counted_figure(pollutant, day, period) is some(mean) { average = max(mean, average else 0) }
-    at_least = max(at_least, period.lower_bound())
+    at_least = max(at_least, proven_figure(pollutant, day, period))
   }
 
   doubt = doubt_by_means(day, is_counted: average is not none)

@@ -38,6 +38,15 @@ test "too few hours still prove a lower bound" {
   expect evidence(pm25(), []).at_least == 0
 }
 
+test "zeros in the gaps prove more only if the day and the average would then be counted" {
+  day = date("1970-01-01")
+  var series = series_from(0, hours_of(12, 400))
+  for hour in 16..24 { series.hours[hour] = each(:impossible, :stuck(999)) }
+  expect Evidence(pm25(), series, day).at_least == 300
+  expect Evidence(Pollutant { ..pm25(), min_hours_per_day: 17 }, series, day).at_least == 200
+  expect Evidence(Pollutant { ..pm25(), min_hours_per_average: 17 }, series, day).at_least == 200
+}
+
 test "each hour of the day is accounted for" {
   var series = series_from(-24, hours_of(18, 70))
   series.hours[-3] = :stuck(999)

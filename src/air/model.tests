@@ -143,21 +143,41 @@ fn outcomes_of(world: World, sensors: [Sensor]) -> List<List<Outcome>> {
   )
 }
 
-// `least` is the least that the day's average could be, and `doubts` has the means that keep a day
-// from being within the limit if they're over it.
+fn valid_values(outcomes: [Outcome]) -> List<Int> {
+  outcomes.filter_map(each => if each is :valid(value) { value } else { none })
+}
+
+fn mean(values: [Int]) -> Int { values.sum().ceil_div(values.size) }
+
+// The valid values of each average that could stand for the day with which `outcomes` ends.
+fn periods(rule: Rule, outcomes: [Outcome]) -> List<List<Int>> {
+  List.filled_by(
+    if rule.takes_highest { 24 } else { 1 },
+    back => valid_values(outcomes[..outcomes.size - back].last_items(rule.span)),
+  )
+}
+
+fn counted_figure(rule: Rule, outcomes: [Outcome]) -> Int? {
+  if valid_values(outcomes.last_items(24)).size < rule.min_per_day { return none }
+  periods(rule, outcomes)
+    .filter(values => values.size >= rule.min_per_average)
+    .map(values => mean(values))
+    .max()
+}
+
+fn proven_figure(rule: Rule, outcomes: [Outcome]) -> Int {
+  floors = periods(rule, outcomes).map(values => values.sum().ceil_div(rule.span))
+  spotless = outcomes.map(each => if each is :missing { Outcome.valid(0) } else { each })
+  max(floors.max() else 0, counted_figure(rule, spotless) else 0)
+}
+
+// `least` is the proven figure, and `doubts` has the figures that keep a day from being within the
+// limit if they're over it.
 data Figures { hours: HourCounts, average: Int?, least: Int, doubts: List<Int> }
 
 fn day_figures(rule: Rule, all: [Outcome], day: Int) -> Figures {
-  outcomes = all[..day * 24 + 24]
-  var averages = List<Int>(), least = 0
-  for end in day * 24 + 1..=day * 24 + 24 {
-    if not rule.takes_highest and end % 24 != 0 { continue }
-    period = outcomes[..end].last_items(rule.span)
-    values = period.filter_map(each => if each is :valid(value) { value } else { none })
-    least = max(least, values.sum().ceil_div(rule.span))
-    if values.size >= rule.min_per_average { averages.push(values.sum().ceil_div(values.size)) }
-  }
-
+  // The hours before the first reading are missing too.
+  outcomes = List.filled(rule.span, Outcome.missing) + all[..day * 24 + 24]
   today = outcomes.last_items(24)
   hours = HourCounts {
     valid: today.count(each => each is :valid(_)),
@@ -166,16 +186,13 @@ fn day_figures(rule: Rule, all: [Outcome], day: Int) -> Figures {
     missing: today.count(each => each is :missing),
   }
 
-  average = if hours.valid < rule.min_per_day { none } else { averages.max() }
-  valid = today.filter_map(each => if each is :valid(value) { value } else { none })
+  average = counted_figure(rule, outcomes)
+  valid = valid_values(today)
   stuck = today.filter_map(each => if each is :stuck(value) { value } else { none })
   var doubts = List<Int>()
-  if average is none and valid.size > 0 { doubts.push(valid.sum().ceil_div(valid.size)) }
-  if stuck.size > 0 {
-    doubts.push((valid + stuck).sum().ceil_div(valid.size + stuck.size))
-  }
-
-  Figures { hours, average, least, doubts }
+  if average is none and valid.size > 0 { doubts.push(mean(valid)) }
+  if stuck.size > 0 { doubts.push(mean(valid + stuck)) }
+  Figures { hours, average, least: proven_figure(rule, outcomes), doubts }
 }
 
 fn band(rule: Rule, value: Int) -> Int { rule.breakpoints[..2].count(top => value > top * 1000) }

@@ -1,5 +1,6 @@
 // A monitor's bulletin for each day.
 part monitor_proofs
+
 import time
 import ./evidence { Evidence, has_enough_hours, may_be_above }
 import ./reductions { Reduction, is_clean_enough, is_exact, lists_each_once }

@@ -1,5 +1,6 @@
 // Compares a day's bulletin with the one that it would have had if its sensors had done better.
 part of monitor
+
 import ./evidence { first_hour, last_hour }
 import ./standard { Pollutant }
 
@@ -10,7 +11,12 @@ spec fn reach(pollutant: Pollutant, date: time.Date) -> Int {
 
 // Whether `spotless` has a valid zero for each hour that `patchy` is missing, and is otherwise the
 // same, as far back as the day's averages reach.
-spec fn fills_gaps(pollutant: Pollutant, patchy: Series, spotless: Series, date: time.Date) -> Bool {
+spec fn fills_gaps(
+  pollutant: Pollutant,
+  patchy: Series,
+  spotless: Series,
+  date: time.Date,
+) -> Bool {
   every hour in reach(pollutant, date)..last_hour(date) + 1 {
     spotless.hours.get(hour) == some(patchy.hours.get(hour) else :valid(0))
   }

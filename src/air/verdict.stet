@@ -104,7 +104,7 @@ pub spec fn is_floor(rules: Standard, evidence: [Evidence], floor: Rating) -> Bo
     }
 }
 
-// The rating that the day would have if every hour that isn't valid had been spotless.
+// The highest rating that any pollutant's valid hours prove, however few they are.
 pub fn floor_of(rules: Standard, evidence: [Evidence]) -> Rating {
   require evidence.size == rules.pollutants.size
 
