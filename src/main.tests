@@ -1044,3 +1044,49 @@ test "a blank hour beside stuck ones gives no cleaner a band, index or cut than 
       """)
   })
 }
+
+test "one more dirty reading doesn't clear a doubt" with scenarios {
+  with_example(() => {
+    write_file("rules", json.encode(standard_of(["PM10", "O3"])))
+    var sheet: List<Text> = [
+      hourly("Whole", "PM10", about(24, 99)),
+      hourly("Whole", "O3", about(24, 99)),
+    ]
+    for (name, evening_hours) in [("Fifteen", 4), ("Sixteen", 5)] {
+      sheet.append([
+        hourly(name, "PM10", about(24, 99)),
+        hourly(name, "O3", about(6, 20)),
+        hourly(name, "O3", about(5, 158), first: 9),
+        hourly(name, "O3", about(evening_hours, 158), first: 17),
+      ])
+    }
+
+    write_hours(sheet)
+    expect run_command("rules hours --csv") == tabled("""
+      Fifteen,2026-11-01,,,,unknown,"O3 may be over the limit, on hours that are stuck or too few to count."
+      Sixteen,2026-11-01,,,,unknown,"O3 may be over the limit, on hours that are stuck or too few to count."
+      Whole,2026-11-01,Satisfactory,99,PM10,within,
+      """)
+  })
+}
+
+test "the day before's average doesn't clear a patchy day, but may a whole one" with scenarios {
+  with_example(() => {
+    var rules = standard_of(["PM2.5", "PM10"])
+    rules.pollutants[0].daily = :highest
+    rules.pollutants[0].min_hours_per_average = 18
+    rules.pollutants[1].average_hours = 48
+    rules.pollutants[1].min_hours_per_average = 32
+    write_file("rules", json.encode(rules))
+    write_hours([
+      hourly("Gappy", "PM2.5", about(24, 10)),
+      hourly("Gappy", "PM2.5", about(16, 88), first: 32),
+      hourly("Gappy", "PM10", about(48, 80)),
+      hourly("Whole", "PM10", about(24, 20) + about(24, 140)),
+    ])
+    expect run_command("rules hours --csv --from 2026-11-02 --to 2026-11-02") == tabled("""
+      Gappy,2026-11-02,,,,unknown,"PM2.5 may be over the limit, on hours that are stuck or too few to count."
+      Whole,2026-11-02,Satisfactory,80,PM10,within,
+      """)
+  })
+}
