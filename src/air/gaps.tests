@@ -7,7 +7,7 @@ import ./rows
 import ./samples { date, delhi, hours_of, monitor_with }
 import ./scale { Concentration, Thousandths }
 import ./series { Status }
-import ./standard { Pollutant }
+import ./standard { HoursOfDay, Pollutant }
 import ./tally { Period }
 import ./wording
 
@@ -181,4 +181,52 @@ test "whatever is stuck or impossible, gaps never read as cleaner than spotless 
   }
 
   expect put_over >= 20 and higher_indexes >= 20
+}
+
+// The hours of 2026-11-01, where none is a missing one.
+fn pm25_hours(station: Monitor) -> List<Status?> {
+  List.filled_by(24, hour => station.series[0].hours.get(first_hour(date("2026-11-01")) + hour))
+}
+
+// Each drawn rule has averages that between them cover the day, so none has a reason to pass it.
+test "no day is within the limit while its valid hours average over it" {
+  var rng = random.new(5), in_doubt = 0
+  for _ in 0..4000 {
+    station = faulty_monitor(edit rng)
+    values = pm25_hours(station)
+      .filter_map(each => if each is some(:valid(value)) { value.units } else { none })
+    if values.sum() <= 60_000 * values.size { continue }
+
+    day = station.bulletin(date("2026-11-01"))
+    expect day.standing != :within
+    if day.standing == :unknown and day.evidence[0].average is not none { in_doubt += 1 }
+  }
+
+  expect in_doubt >= 10
+}
+
+test "a reading over the limit, in any gap, never brings a day in doubt within the limit" {
+  var rng = random.new(6), newly_counted = 0
+  day = date("2026-11-01")
+  for _ in 0..4000 {
+    // The day is one hour short of being counted, since that's when a reading changes most.
+    var station = faulty_monitor(edit rng)
+    valid = pm25_hours(station).count(each => each is some(:valid(_)))
+    station.rules.pollutants[0].min_hours_per_day = HoursOfDay.of(valid + 1) else continue
+    before = station.bulletin(day)
+    if before.verdict is not :withheld(:may_be_over(_)) { continue }
+
+    for hour, status in pm25_hours(station) {
+      if status is not none { continue }
+      var dirtier = copy station
+      dirtier.series[0].hours[first_hour(day) + hour] = :valid(60.001)
+      after = dirtier.bulletin(day)
+      expect after.standing != :within
+      if before.evidence[0].average is none and after.evidence[0].average is not none {
+        newly_counted += 1
+      }
+    }
+  }
+
+  expect newly_counted >= 20
 }
