@@ -103,7 +103,8 @@ A band is withheld if too few pollutants are counted, if none that's required is
 hours prove a worse band. Failing those, a band that would be within the limit is withheld, and the
 day is unknown, if any pollutant:
 
-- isn't counted, and the mean of its valid hours is over the limit; or
+- isn't counted, or has too few valid hours in any average that could stand for its day, and the
+  mean of its valid hours is over the limit; or
 - has stuck hours, and the mean of its valid and stuck hours together is over the limit.
 
 These means are of the day's own 24 hours, calibrated and rounded as usual, and the bulletin names the

@@ -58,6 +58,15 @@ pub spec fn has_enough_hours(pollutant: Pollutant, series: Series, date: time.Da
     }
 }
 
+// Whether the day has too few valid hours, or any of the averages that can stand for it has.
+spec fn is_patchy(pollutant: Pollutant, series: Series, date: time.Date) -> Bool {
+  valid_hours_in(series, last_hour(date), 24) < pollutant.min_hours_per_day
+    or any last in first_hour(date)..last_hour(date) + 1 {
+      stands_for(pollutant, date, last)
+        and valid_hours_in(series, last, pollutant.average_hours) < pollutant.min_hours_per_average
+    }
+}
+
 // The number of hours that would be valid if the missing ones were spotless.
 spec fn spotless_hours_in(series: Series, last: Hour, span: Int) -> Int {
   valid_hours_in(series, last, span) + hours_with(series, last, span, none)
@@ -81,8 +90,8 @@ pub spec fn is_proven_above(
       and total > level * hours)
 }
 
-// Whether the day's own hours that are too few to count, or its valid and stuck hours together,
-// have a mean above this band. Nothing is above the last band.
+// Whether a patchy day's valid hours, or any day's valid and stuck hours together, have a mean
+// above this band. Nothing is above the last band.
 pub spec fn may_be_above(
   pollutant: Pollutant,
   series: Series,
@@ -95,7 +104,7 @@ pub spec fn may_be_above(
   valid_total = total_in(series, last_hour(date), 24)
   stuck = stuck_hours_in(series, last_hour(date), 24)
   stuck_total = stuck_total_in(series, last_hour(date), 24)
-  (not has_enough_hours(pollutant, series, date) and valid_total > top * valid)
+  (is_patchy(pollutant, series, date) and valid_total > top * valid)
     or (stuck > 0 and valid_total + stuck_total > top * (valid + stuck))
 }
 
@@ -127,8 +136,8 @@ fn proven_figure(pollutant: Pollutant, day: Window, period: Window) -> Concentra
 }
 
 // The two means are taken separately, so that a sensor frozen low can't dilute dirty valid hours.
-fn doubt_by_means(day: Window, is_counted: Bool) -> Concentration {
-  valid = if is_counted { none } else { day.mean() }
+fn doubt_by_means(day: Window, is_all_counted: Bool) -> Concentration {
+  valid = if is_all_counted { none } else { day.mean() }
   with_stuck = if day.stuck > 0 { day.trusting_stuck().mean() } else { none }
   max(valid else 0, with_stuck else 0)
 }
@@ -172,14 +181,18 @@ pub fn Evidence.new(pollutant: Pollutant, series: Series, date: time.Date) -> Ev
   }
 
   day = window(series, last_hour(date), 24)
-  var average: Concentration? = none, at_least: Concentration = 0
+  var average: Concentration? = none, at_least: Concentration = 0, is_all_counted = true
   for last in first_end(pollutant, date)..last_hour(date) + 1 {
     period = window(series, last, pollutant.average_hours)
-    if counted_figure(pollutant, day, period) is some(mean) { average = max(mean, average else 0) }
+    match counted_figure(pollutant, day, period) {
+      some(mean) => average = max(mean, average else 0)
+      none => is_all_counted = false
+    }
+
     at_least = max(at_least, proven_figure(pollutant, day, period))
   }
 
-  doubt = doubt_by_means(day, is_counted: average is not none)
+  doubt = doubt_by_means(day, is_all_counted)
   Evidence {
     hours: HourCounts {
       valid: day.valid,

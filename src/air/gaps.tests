@@ -192,11 +192,15 @@ fn pm25_hours(station: Monitor) -> List<Status?> {
 test "no day is within the limit while its valid hours average over it" {
   var rng = random.new(5), in_doubt = 0
   for _ in 0..4000 {
-    station = faulty_monitor(edit rng)
+    var station = faulty_monitor(edit rng)
     values = pm25_hours(station)
       .filter_map(each => if each is some(:valid(value)) { value.units } else { none })
-    if values.sum() <= 60_000 * values.size { continue }
+    if values.sum() <= 2 * values.size { continue }
 
+    // The limit is put just under their mean, where it's easiest to miss.
+    limit = (values.sum() - 1) / values.size
+    station.rules.pollutants[0].breakpoints =
+      List.filled_by(6, band => Concentration(Thousandths.units(limit * (band + 1) / 2)))
     day = station.bulletin(date("2026-11-01"))
     expect day.standing != :within
     if day.standing == :unknown and day.evidence[0].average is not none { in_doubt += 1 }

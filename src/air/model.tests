@@ -190,7 +190,8 @@ fn day_figures(rule: Rule, all: [Outcome], day: Int) -> Figures {
   valid = valid_values(today)
   stuck = today.filter_map(each => if each is :stuck(value) { value } else { none })
   var doubts = List<Int>()
-  if average is none and valid.size > 0 { doubts.push(mean(valid)) }
+  has_thin_average = periods(rule, outcomes).any(values => values.size < rule.min_per_average)
+  if (average is none or has_thin_average) and valid.size > 0 { doubts.push(mean(valid)) }
   if stuck.size > 0 { doubts.push(mean(valid + stuck)) }
   Figures { hours, average, least: proven_figure(rule, outcomes), doubts }
 }
