@@ -1090,3 +1090,33 @@ test "the day before's average doesn't clear a patchy day, but may a whole one" 
       """)
   })
 }
+
+test "a stuck afternoon or evening isn't diluted by the rest of the day" with scenarios {
+  with_example(() => {
+    var rules = standard_of(["PM10", "O3"])
+    rules.pollutants[1].stuck_hours = 5
+    write_file("rules", json.encode(rules))
+    write_hours([
+      hourly("Afternoon", "PM10", about(24, 20)),
+      hourly("Afternoon", "O3", about(6, 10) + List.filled(12, 180) + about(6, 10)),
+      hourly("Borderline", "PM10", about(24, 80)),
+      hourly("Borderline", "O3", about(6, 10) + List.filled(12, 100) + about(6, 10)),
+      hourly("Evening", "PM10", about(48, 20)),
+      hourly("Evening", "O3", about(16, 10) + List.filled(8, 180) + about(24, 10)),
+      hourly("Gaps", "PM10", about(24, 20)),
+      hourly("Gaps", "O3", about(8, 10)),
+      hourly("Gaps", "O3", List.filled(5, 180), first: 11),
+      hourly("Gaps", "O3", about(5, 10), first: 19),
+    ])
+    expect run_command("rules hours --csv") == tabled("""
+      Afternoon,2026-11-01,,,,unknown,"O3 may be over the limit, on hours that are stuck or too few to count."
+      Afternoon,2026-11-02,,,,unknown,"Enough valid hours for 0 pollutants, and a band needs 1."
+      Borderline,2026-11-01,Satisfactory,80,PM10,within,
+      Borderline,2026-11-02,,,,unknown,"Enough valid hours for 0 pollutants, and a band needs 1."
+      Evening,2026-11-01,,,,unknown,"O3 may be over the limit, on hours that are stuck or too few to count."
+      Evening,2026-11-02,,,,unknown,"O3 may be over the limit, on hours that are stuck or too few to count."
+      Gaps,2026-11-01,,,,unknown,"O3 may be over the limit, on hours that are stuck or too few to count."
+      Gaps,2026-11-02,,,,unknown,"Enough valid hours for 0 pollutants, and a band needs 1."
+      """)
+  })
+}
