@@ -234,3 +234,28 @@ test "a reading over the limit, in any gap, never brings a day in doubt within t
 
   expect newly_counted >= 20
 }
+
+fn with_stuck_hours_valid(take station: Monitor) -> Monitor {
+  for edit series in station.series {
+    for _, edit status in series.hours {
+      if status is :stuck(value) { status = :valid(value) }
+    }
+  }
+
+  station
+}
+
+test "no day is within the limit if it would be over with its stuck hours valid" {
+  var rng = random.new(7), withheld = 0
+  day = date("2026-11-01")
+  for _ in 0..4000 {
+    station = faulty_monitor(edit rng)
+    if with_stuck_hours_valid(station).bulletin(day).standing != :over { continue }
+
+    frozen = station.bulletin(day)
+    expect frozen.standing != :within
+    if frozen.standing == :unknown { withheld += 1 }
+  }
+
+  expect withheld >= 20
+}

@@ -2,6 +2,7 @@
 part of monitor
 
 import ./evidence { first_hour, last_hour }
+import ./series { Status }
 import ./standard { Pollutant }
 
 // The first hour that the day's figures could depend on.
@@ -36,4 +37,25 @@ pub proof fn gaps_never_beat_spotless_air(patchy: Monitor, spotless: Monitor, da
     least.band <= top.band
       and (best.proven_worse else least).index <= (day.proven_worse else top).index
   }
+}
+
+// Whether `trusted` has each of `frozen`'s stuck hours as a valid one, and is otherwise the same,
+// as far back as the day's averages reach.
+spec fn trusts_stuck(pollutant: Pollutant, frozen: Series, trusted: Series, date: time.Date) -> Bool {
+  every hour in reach(pollutant, date)..last_hour(date) + 1 {
+    trusted.hours.get(hour) == match frozen.hours.get(hour) {
+      some(:stuck(value)) => some(Status.valid(value))
+      other => other
+    }
+  }
+}
+
+// Discarding stuck hours never makes a dirty day pass for a clean one.
+pub proof fn stuck_hours_hide_no_dirty_day(frozen: Monitor, trusted: Monitor, date: time.Date) {
+  require identical(trusted.rules, frozen.rules)
+  require every i, pollutant in frozen.rules.pollutants {
+    trusts_stuck(pollutant, frozen.series[i], trusted.series[i], date)
+  }
+
+  claim if trusted.bulletin(date).standing == :over { frozen.bulletin(date).standing != :within }
 }
