@@ -99,18 +99,6 @@ written as they are, so import them as text, or a spreadsheet may run one that s
 
 ## Days without a band
 
-A band is withheld if too few pollutants are counted, if none that's required is, or if incomplete
-hours prove a worse band. Failing those, a band that would be within the limit is withheld, and the
-day is unknown, if any pollutant:
-
-- isn't counted, or has too few valid hours in any average that could stand for its day, and the
-  mean of its valid hours is over the limit; or
-- has stuck hours, and the mean of its valid and stuck hours together is over the limit.
-
-These means are of the day's own 24 hours, calibrated and rounded as usual, and the bulletin names the
-first such pollutant in the standard. Readings can't tell smog from a broken sensor, so **a sensor
-frozen high makes clean days unknown.**
-
 A pollutant is *counted* if the day has enough valid hours, and so does an average that could stand
 for it. Its *proven figure* is what its valid hours prove, however few they are. That's the higher of:
 
@@ -118,9 +106,24 @@ for it. Its *proven figure* is what its valid hours prove, however few they are.
 - the figure at which it would be counted, if any, were all its missing hours valid zeros. Stuck and
   impossible hours stay out of that average.
 
+A band is withheld if too few pollutants are counted, if none that's required is, or if incomplete
+hours prove a worse band. Failing those, a band that would be within the limit is withheld, and the
+day is unknown, if any *doubt* about a pollutant is over the limit. A pollutant is doubted by:
+
+- the mean of the day's valid hours, if it isn't counted, or if any average that could stand for its
+  day has too few valid hours;
+- the mean of the day's valid and stuck hours together, if any of them is stuck; and
+- the counted and proven figures that it would have if its stuck hours were valid, including the
+  evening before's.
+
+These are calibrated and rounded as usual, and the bulletin names the first such pollutant in the
+standard. A doubt never puts a day over the limit. Readings can't tell smog from a broken sensor, so
+**a sensor frozen high makes clean days unknown.**
+
 A day without a band counts as over the limit if any pollutant is known to be, by its counted average
-or its proven figure. Stuck hours prove nothing. The bulletin names the pollutant with the highest known index, the first on a
-tie, and gives no overall index and no reductions. Any other day without a band is unknown.
+or its proven figure. Stuck hours prove nothing. The bulletin names the pollutant with the highest
+known index, the first on a tie, and gives no overall index and no reductions. Any other day without a
+band is unknown.
 
 An average belongs to the day on which it ends. An 8-hour average that ends at 01:00 is mostly the day
 before's, so **the evening before may put a day over the limit,** even a day with no readings at all.

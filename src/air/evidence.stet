@@ -67,14 +67,23 @@ spec fn is_patchy(pollutant: Pollutant, series: Series, date: time.Date) -> Bool
     }
 }
 
-// The number of hours that would be valid if the missing ones were spotless.
-spec fn spotless_hours_in(series: Series, last: Hour, span: Int) -> Int {
-  valid_hours_in(series, last, span) + hours_with(series, last, span, none)
+// Whether an average of this total, from this many hours, would be counted on a day with
+// `day_hours`, and be above the level. Totals and levels are in thousandths.
+spec fn counts_above(
+  pollutant: Pollutant,
+  day_hours: Int,
+  hours: Int,
+  total: Int,
+  level: Int,
+) -> Bool {
+  day_hours >= pollutant.min_hours_per_day
+    and hours >= pollutant.min_hours_per_average
+    and total > level * hours
 }
 
-// Whether the valid hours prove that the average that ends with `last` is above this many
-// thousandths. Either it is with zeros in all its other hours, or it would be counted and be above
-// with zeros in just the missing ones.
+// Whether the valid hours prove that the average that ends with `last` is above the level. Either
+// it is with zeros in all its other hours, or it would be counted so with zeros in the missing
+// ones.
 pub spec fn is_proven_above(
   pollutant: Pollutant,
   series: Series,
@@ -82,16 +91,36 @@ pub spec fn is_proven_above(
   last: Hour,
   level: Int,
 ) -> Bool {
-  total = total_in(series, last, pollutant.average_hours)
-  hours = spotless_hours_in(series, last, pollutant.average_hours)
-  total > level * pollutant.average_hours
-    or (spotless_hours_in(series, last_hour(date), 24) >= pollutant.min_hours_per_day
-      and hours >= pollutant.min_hours_per_average
-      and total > level * hours)
+  (close, span) = (last_hour(date), pollutant.average_hours)
+  day_hours = valid_hours_in(series, close, 24) + hours_with(series, close, 24, none)
+  hours = valid_hours_in(series, last, span) + hours_with(series, last, span, none)
+  total = total_in(series, last, span)
+  total > level * span or counts_above(pollutant, day_hours, hours, total, level)
 }
 
-// Whether a patchy day's valid hours, or any day's valid and stuck hours together, have a mean
-// above this band. Nothing is above the last band.
+// Whether the day or the average that ends with `last` has stuck hours, and that average would be
+// counted or proven above the level if they were valid.
+pub spec fn is_stuck_above(
+  pollutant: Pollutant,
+  series: Series,
+  date: time.Date,
+  last: Hour,
+  level: Int,
+) -> Bool {
+  (close, span) = (last_hour(date), pollutant.average_hours)
+  (day_stuck, stuck) = (stuck_hours_in(series, close, 24), stuck_hours_in(series, last, span))
+  (day_gaps, gaps) = (hours_with(series, close, 24, none), hours_with(series, last, span, none))
+  day_hours = valid_hours_in(series, close, 24) + day_stuck
+  hours = valid_hours_in(series, last, span) + stuck
+  total = total_in(series, last, span) + stuck_total_in(series, last, span)
+  (day_stuck > 0 or stuck > 0)
+    and (total > level * span
+      or counts_above(pollutant, day_hours, hours, total, level)
+      or counts_above(pollutant, day_hours + day_gaps, hours + gaps, total, level))
+}
+
+// Whether a doubt lies above this band: the mean of a patchy day's valid hours, the mean of a day's
+// valid and stuck hours, or a figure that stuck hours would give. Nothing is above the last band.
 pub spec fn may_be_above(
   pollutant: Pollutant,
   series: Series,
@@ -106,6 +135,9 @@ pub spec fn may_be_above(
   stuck_total = stuck_total_in(series, last_hour(date), 24)
   (is_patchy(pollutant, series, date) and valid_total > top * valid)
     or (stuck > 0 and valid_total + stuck_total > top * (valid + stuck))
+    or any last in first_hour(date)..last_hour(date) + 1 {
+      stands_for(pollutant, date, last) and is_stuck_above(pollutant, series, date, last, top)
+    }
 }
 
 pub spec fn HourCounts.describe(self, series: Series, date: time.Date) -> Bool {
@@ -140,6 +172,17 @@ fn doubt_by_means(day: Window, is_all_counted: Bool) -> Concentration {
   valid = if is_all_counted { none } else { day.mean() }
   with_stuck = if day.stuck > 0 { day.trusting_stuck().mean() } else { none }
   max(valid else 0, with_stuck else 0)
+}
+
+// The higher of the counted and proven figures that the period would give if stuck hours were
+// valid. Without any, there's nothing to doubt.
+fn doubt_by_stuck_hours(pollutant: Pollutant, day: Window, period: Window) -> Concentration {
+  if day.stuck == 0 and period.stuck == 0 { return 0 }
+  (trusted_day, trusted) = (day.trusting_stuck(), period.trusting_stuck())
+  max(
+    counted_figure(pollutant, trusted_day, trusted) else 0,
+    proven_figure(pollutant, trusted_day, trusted),
+  )
 }
 
 pub fn Evidence.new(pollutant: Pollutant, series: Series, date: time.Date) -> Evidence {
@@ -181,7 +224,8 @@ pub fn Evidence.new(pollutant: Pollutant, series: Series, date: time.Date) -> Ev
   }
 
   day = window(series, last_hour(date), 24)
-  var average: Concentration? = none, at_least: Concentration = 0, is_all_counted = true
+  var average: Concentration? = none, at_least: Concentration = 0
+  var doubt: Concentration = 0, is_all_counted = true
   for last in first_end(pollutant, date)..last_hour(date) + 1 {
     period = window(series, last, pollutant.average_hours)
     match counted_figure(pollutant, day, period) {
@@ -190,9 +234,10 @@ pub fn Evidence.new(pollutant: Pollutant, series: Series, date: time.Date) -> Ev
     }
 
     at_least = max(at_least, proven_figure(pollutant, day, period))
+    doubt = max(doubt, doubt_by_stuck_hours(pollutant, day, period))
   }
 
-  doubt = doubt_by_means(day, is_all_counted)
+  doubt = max(doubt, doubt_by_means(day, is_all_counted))
   Evidence {
     hours: HourCounts {
       valid: day.valid,

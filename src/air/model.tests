@@ -193,6 +193,8 @@ fn day_figures(rule: Rule, all: [Outcome], day: Int) -> Figures {
   has_thin_average = periods(rule, outcomes).any(values => values.size < rule.min_per_average)
   if (average is none or has_thin_average) and valid.size > 0 { doubts.push(mean(valid)) }
   if stuck.size > 0 { doubts.push(mean(valid + stuck)) }
+  trusted = outcomes.map(each => if each is :stuck(value) { Outcome.valid(value) } else { each })
+  doubts.extend([counted_figure(rule, trusted) else 0, proven_figure(rule, trusted)])
   Figures { hours, average, least: proven_figure(rule, outcomes), doubts }
 }
 

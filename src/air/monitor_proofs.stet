@@ -41,7 +41,12 @@ pub proof fn gaps_never_beat_spotless_air(patchy: Monitor, spotless: Monitor, da
 
 // Whether `trusted` has each of `frozen`'s stuck hours as a valid one, and is otherwise the same,
 // as far back as the day's averages reach.
-spec fn trusts_stuck(pollutant: Pollutant, frozen: Series, trusted: Series, date: time.Date) -> Bool {
+spec fn trusts_stuck(
+  pollutant: Pollutant,
+  frozen: Series,
+  trusted: Series,
+  date: time.Date,
+) -> Bool {
   every hour in reach(pollutant, date)..last_hour(date) + 1 {
     trusted.hours.get(hour) == match frozen.hours.get(hour) {
       some(:stuck(value)) => some(Status.valid(value))
