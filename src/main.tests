@@ -237,6 +237,7 @@ test "hours that are pinned high withhold a band within the limit, but not one o
       Okhla, 2026-11-01 to 2026-11-01 (1 day): 0 within the limit of Satisfactory, 0 over it, 1 unknown
 
       Rohini, 2026-11-01: Moderate (index 167), set by PM10, over the limit
+        PM2.5 may be in a worse band, on hours that are stuck or too few to count.
         To reach Satisfactory:
           cut PM10 by 100 µg/m³ (50%), to 100
         PM2.5 (16 valid hours, 8 stuck): 50 µg/m³, index 84
@@ -1118,5 +1119,78 @@ test "a stuck afternoon or evening isn't diluted by the rest of the day" with sc
       Gaps,2026-11-01,,,,unknown,"O3 may be over the limit, on hours that are stuck or too few to count."
       Gaps,2026-11-02,,,,unknown,"Enough valid hours for 0 pollutants, and a band needs 1."
       """)
+  })
+}
+
+test "a band comes with a warning if a doubt lies in a worse one" with scenarios {
+  with_example(() => {
+    write_particle_standard(1)
+    write_hours([
+      hourly("Joined", "PM2.5", about(17, 70) + List.filled(3, 999)),
+      hourly("Joined", "PM2.5", List.filled(3, 999), first: 21),
+      hourly("Joined", "PM10", about(24, 150)),
+      hourly("Patchy", "PM2.5", about(4, 45)),
+      hourly("Patchy", "PM10", about(24, 20)),
+      hourly("Same", "PM2.5", List.filled(24, 90)),
+      hourly("Same", "PM10", about(24, 150)),
+    ])
+    expect run_command("rules hours") == printed("""
+      Joined, 2026-11-01: Moderate (index 134), set by PM2.5, over the limit
+        PM2.5 may be in a worse band, on hours that are stuck or too few to count.
+        To reach Satisfactory:
+          cut PM2.5 by 10 µg/m³ (15%), to 60
+          cut PM10 by 50 µg/m³ (34%), to 100
+        PM2.5 (17 valid hours, 6 stuck, 1 missing): 70 µg/m³, index 134
+        PM10 (24 valid hours): 150 µg/m³, index 134
+
+      Joined, 2026-11-01 to 2026-11-01 (1 day): 0 within the limit of Satisfactory, 1 over it, 0 unknown
+
+      Patchy, 2026-11-01: Good (index 20), set by PM10, within the limit
+        PM2.5 may be in a worse band, on hours that are stuck or too few to count.
+        This is the cleanest band.
+        PM2.5 (4 valid hours, 20 missing): not counted, needs 16 in the day
+        PM10 (24 valid hours): 20 µg/m³, index 20
+
+      Patchy, 2026-11-01 to 2026-11-01 (1 day): 1 within the limit of Satisfactory, 0 over it, 0 unknown
+
+      Same, 2026-11-01: Moderate (index 134), set by PM10, over the limit
+        To reach Satisfactory:
+          cut PM10 by 50 µg/m³ (34%), to 100
+        PM2.5 (0 valid hours, 24 stuck): not counted, needs 16 in the day
+        PM10 (24 valid hours): 150 µg/m³, index 134
+
+      Same, 2026-11-01 to 2026-11-01 (1 day): 0 within the limit of Satisfactory, 1 over it, 0 unknown
+      """)
+  })
+}
+
+test "the warning of a worse band follows any hot spots and a higher index" with scenarios {
+  with_example(() => {
+    write_particle_standard(1)
+    write_hours([
+      hourly("Market", "PM2.5", about(15, 78)),
+      hourly("Market", "PM2.5", about(15, 60), first: 24),
+      hourly("Market", "PM2.5", about(15, 100), first: 48),
+      hourly("Market", "PM10", about(24, 110) + about(24, 102) + about(24, 110)),
+      hourly("Park", "PM2.5", about(15, 38)),
+      hourly("Park", "PM2.5", about(15, 30), first: 24),
+      hourly("Park", "PM2.5", about(15, 60), first: 48),
+      hourly("Park", "PM10", about(24, 10) + about(24, 2) + about(24, 10)),
+      hourly("Van", "PM10", about(24, 4), first: 24),
+    ])
+    write_places(["Market,Saket,2026-10-01", "Park,Saket,2026-10-01", "Van,Saket,2026-10-01"])
+    expect run_command("rules hours --csv --neighborhoods places") == tabled("""
+      Saket,2026-11-01,Satisfactory,60,PM10,within,"Hot spot: Market is over the limit. PM2.5 puts the index at 61 or more, but on too few valid hours to set it."
+      Saket,2026-11-02,Good,36,PM10,within,"Hot spot: Market is over the limit. PM2.5 puts the index at 47 or more, but on too few valid hours to set it. PM2.5 may be in a worse band, on hours that are stuck or too few to count."
+      Saket,2026-11-03,,,,unknown,"Hot spot: Market is over the limit. PM2.5 may be over the limit, on hours that are stuck or too few to count."
+      """)
+    expect run_command("rules hours --neighborhoods places --from 2026-11-02").stdout
+      .starts_with("""
+        Saket, 2026-11-02: Good (index 36), set by PM10, within the limit
+          Hot spot: Market is over the limit.
+          PM2.5 puts the index at 47 or more, but on too few valid hours to set it.
+          PM2.5 may be in a worse band, on hours that are stuck or too few to count.
+          This is the cleanest band.
+        """)
   })
 }
