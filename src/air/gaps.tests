@@ -259,3 +259,37 @@ test "no day is within the limit if it would be over with its stuck hours valid"
 
   expect withheld >= 20
 }
+
+// The mean of PM2.5's hours that day, in thousandths, without or with the stuck ones.
+fn pm25_mean(station: Monitor, with_stuck: Bool) -> Int {
+  values = pm25_hours(station).filter_map(each => match each {
+    some(:valid(value)) => some(value.units)
+    some(:stuck(value)) if with_stuck => some(value.units)
+    else => none
+  })
+
+  if values.is_empty() { 0 } else { values.sum().ceil_div(values.size) }
+}
+
+test "a band is published with a warning, or else no hours that it left out point to a worse one" {
+  var rng = random.new(8), warned_within = 0, warned_over = 0
+  day = date("2026-11-01")
+  for _ in 0..4000 {
+    station = faulty_monitor(edit rng)
+    frozen = station.bulletin(day)
+    :published(headline) = frozen.verdict else continue
+    top = station.rules.pollutants[0].breakpoints[headline.band].units
+    trusted = with_stuck_hours_valid(station).bulletin(day).evidence[0].highest_known().units
+    highest =
+      max(trusted, max(pm25_mean(station, with_stuck: false), pm25_mean(station, with_stuck: true)))
+    if highest <= top {
+      expect not row_of(station).note.contains("worse band")
+      continue
+    }
+
+    expect says(station, "PM2.5 may be in a worse band")
+    if frozen.standing == :within { warned_within += 1 } else { warned_over += 1 }
+  }
+
+  expect warned_within >= 20 and warned_over >= 20
+}
