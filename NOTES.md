@@ -2,9 +2,9 @@
 
 ## Open questions
 
-- Should hot spots and a higher proven index have columns of their own in `--csv`? Its ticket says
-  that a day with a band needs no note, and mentions neither. But a row without them would break
-  rules 1 and 10, so for now they're in `note`, even on a day with a band.
+- Should a neighborhood's line for a monitor, such as "Monitor Market: Moderate, over the limit", warn
+  when that monitor may be in a worse band? Rule 7 is taken to cover the band that heads a bulletin or
+  fills a row, so for now only a doubt about the pooled hours gets the warning.
 
 ## What must always hold
 
@@ -18,8 +18,9 @@
 5. Making all the reductions in a bulletin reaches the next cleaner band, and none is larger than
    it has to be.
 6. Every day is counted exactly once, as within the limit, over it or unknown.
-7. No day is within the limit while its stuck or uncounted hours say otherwise. Such a doubt only
-   ever withholds a band that would be within the limit.
+7. No band is published while a doubt points to a worse one, unless the bulletin and the row say so.
+   None within the limit is published while a doubt points over it. A doubt withholds no other band,
+   and never puts a day over the limit.
 8. A day counts as over exactly when some pollutant's counted average, or the figure that its
    incomplete hours prove, is over the limit. Stuck hours prove nothing.
 9. A neighborhood's valid hour comes only from valid readings of monitors standing there in that
@@ -29,6 +30,8 @@
 12. With `--csv`, each monitor or neighborhood in the report has exactly one row for each day of the
     period, even a day with no readings.
 13. Counting its rows by `standing` gives its tally's days within the limit, over it and unknown.
+14. A day whose hours are all valid, as far back as its averages reach, is judged by its counted
+    averages alone.
 
 ## Other rules
 
@@ -55,7 +58,8 @@
   repeat.
 - A lone carriage return in a cell is a line break too.
 - Readings are screened before they're calibrated. A missing or impossible hour doesn't end a stuck
-  run, so later readings can show that an earlier day's were stuck, and change its bulletin.
+  run, so later readings can show that an earlier day's were stuck, and change its bulletin. Two short
+  runs that a gap joins are stuck too, and raise the same doubts as any stuck hours.
 - Readings are kept to six decimal places. Calibrated values and averages are rounded up to three,
   and indexes and percentages are rounded up to whole numbers. Each hour is rounded before it's
   averaged, so hours of 59.9995 and 60.0005 in turn are over a breakpoint of 60.
@@ -66,7 +70,8 @@
   after any hot spots gives that index and its pollutant. If they prove that a counted pollutant was
   above its highest complete average, its own line says so.
 - A row's note has the bulletin's sentences in the bulletin's order, with a space between them: each
-  hot spot, and then the higher proven index or the reason that there's no band.
+  hot spot, and then the higher proven index and the warning of a worse band, or else the reason that
+  there's no band. None of them has a column of its own.
 - `--csv` with `--tally-only` is refused before any file is read.
 - A pollutant whose incomplete hours already put it above the next cleaner band gets a reduction too,
   worded "at least".

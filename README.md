@@ -87,7 +87,7 @@ the report's order. That command prints [example/report.csv](example/report.csv)
 | `band`, `index` | The published ones, or empty on a day without a band |
 | `pollutant` | The one that sets the band. Without a band, the one that puts the day over the limit, or empty if the day is unknown |
 | `standing` | `within`, `over` or `unknown`. Count days by this, since one without a band may be over |
-| `note` | The bulletin's sentences on any hot spots, and on why the band was withheld or on a higher index that incomplete hours prove |
+| `note` | The bulletin's sentences on any hot spots, on a higher index that incomplete hours prove, on a band that may be worse, and on why a band was withheld |
 
 So **a day with a band may have a note too,** if its other cells alone would look too clean. The
 note of a day with a hot spot begins with `Hot spot:`, which lets you count those days.
@@ -127,6 +127,16 @@ band is unknown.
 
 An average belongs to the day on which it ends. An 8-hour average that ends at 01:00 is mostly the day
 before's, so **the evening before may put a day over the limit,** even a day with no readings at all.
+
+## Bands that may be too clean
+
+If a band is published, and any doubt lies in a worse one, the bulletin and the row's note name the
+first such pollutant in the standard. The band, the standing and the cuts stay as they are.
+
+    Okhla, 2026-11-01: Moderate (index 134), set by PM10, over the limit
+      PM2.5 may be in a worse band, on hours that are stuck or too few to count.
+
+That line follows any hot spots, and any higher index that incomplete hours prove.
 
 ## The files
 
@@ -187,8 +197,8 @@ pub fn latest_bulletins(standard_json: Str, readings_csv: Str) -> List<Text> {
 
 A sheet is added whole or not at all, and `book.add_reading` adds a single hour.
 `station.bulletin(date)` gives the verdict, the reductions and each pollutant's evidence as values.
-If you word it yourself, show its `proven_worse` and `put_over_by` beside the verdict, and go by its
-`standing`, since a day whose band is withheld may still be over.
+If you word it yourself, show its `proven_worse`, `may_be_worse` and `put_over_by` beside the verdict,
+and go by its `standing`, since a day whose band is withheld may still be over.
 `Tally.of_period` counts days, and `averages.rolling_average` gives the average at any hour.
 `book.monitors_without_readings()` lists the monitors to warn of.
 

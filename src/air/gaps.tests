@@ -86,7 +86,10 @@ test "a row with a band gives an index as high as it would if its gaps were spot
       culprit = rules.pollutants[least.pollutant].name
       expect row.note.starts_with("{culprit} puts the index at {least.index} or more")
     } else {
-      expect row.note == ""
+      expect row.note == match station.bulletin(day).may_be_worse {
+        some(i) => "{rules.pollutants[i].name} may be in a worse band, on hours that are stuck or too few to count."
+        none => ""
+      }
     }
   }
 

@@ -53,6 +53,7 @@ data Day {
   averages: List<Int?>,
   worst: (Int, Int, Int)? = none,  // the pollutant, its band and its index
   higher: (Int, Int)? = none,      // a pollutant whose incomplete hours prove more, and that index
+  doubted: Int? = none,            // the first pollutant with a doubt in a worse band
   shortfall: Shortfall? = none,
   cuts: List<(Int, Int, Int, Bool)> = [],
   standing: Standing = :unknown,
@@ -171,8 +172,8 @@ fn proven_figure(rule: Rule, outcomes: [Outcome]) -> Int {
   max(floors.max() else 0, counted_figure(rule, spotless) else 0)
 }
 
-// `least` is the proven figure, and `doubts` has the figures that keep a day from being within the
-// limit if they're over it.
+// `least` is the proven figure, and `doubts` has the figures that withhold a band within the
+// limit if they're over it, and otherwise bring a warning if they're above the band.
 data Figures { hours: HourCounts, average: Int?, least: Int, doubts: List<Int> }
 
 fn day_figures(rule: Rule, all: [Outcome], day: Int) -> Figures {
@@ -267,7 +268,10 @@ fn expected_day(world: World, outcomes: [List<Outcome>], day: Int) -> Day {
 
   standing: Standing = if worst.1 > world.limit { :over } else { :within }
   higher = if proven_index > worst.2 { (culprit, proven_index) } else { none }
-  Day { hours, averages, worst, higher, cuts, standing }
+  doubted = [0, 1, 2].first_where(
+    i => figures[i].doubts.any(figure => band(world.rules[i], figure) > worst.1)
+  )
+  Day { hours, averages, worst, higher, doubted, cuts, standing }
 }
 
 fn expected_tally(days: [Day]) -> Tally {
@@ -296,7 +300,13 @@ fn expected_note(world: World, day: Day, hot_spots: [Text]) -> Text {
     }
   }
 
-  (hot_spots.map(name => "Hot spot: {name} is over the limit. ").join("") + own).trim()
+  var sentences = hot_spots.map(name => "Hot spot: {name} is over the limit.")
+  if own != "" { sentences.push(own) }
+  if day.doubted is some(p) {
+    sentences.push("p{p} may be in a worse band, on hours that are stuck or too few to count.")
+  }
+
+  sentences.join(" ")
 }
 
 // The line of the table for a day, counted from 0.
@@ -386,6 +396,7 @@ fn actual_day(day: Bulletin) -> Day {
     averages: day.evidence.map(found => found.average?.units),
     worst: if day.verdict is :published(top) { (top.pollutant, top.band, top.index) } else { none },
     higher: day.proven_worse.map(floor => (Int(floor.pollutant), floor.index)),
+    doubted: day.may_be_worse,
     shortfall: if day.verdict is :withheld(shortfall) { shortfall } else { none },
     cuts: day.reductions.map(
       cut => (Int(cut.pollutant), cut.from.units, cut.to.units, cut.is_lower_bound)
@@ -432,6 +443,7 @@ test "bulletins and tallies match the model" {
   expect seen.count(day => day.shortfall is some(:may_be_over(_))) >= 50
   expect seen.count(day => day.put_over_by is not none) >= 50
   expect seen.count(day => day.higher is not none) >= 50
+  expect seen.count(day => day.doubted is not none) >= 50
   expect seen.count(day => day.cuts.any(cut => cut.3)) >= 50
 }
 

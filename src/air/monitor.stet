@@ -23,6 +23,9 @@ pub type Bulletin {
   // Hours that are too few to count may prove a higher index in the published band. Show this
   // wherever the verdict is shown, or the gaps would pass for cleaner than clean air.
   pub readonly proven_worse: Rating?,
+  // The first pollutant whose stuck or uncounted hours point to a band worse than the published
+  // one. Show this wherever the verdict is shown too.
+  pub readonly may_be_worse: Size?,
   pub readonly standing: Standing,
   pub readonly put_over_by: Size?,  // the pollutant that puts a day with no band over the limit
   pub readonly reductions: List<Reduction>,  // to reach the next cleaner band, if there is one
@@ -42,8 +45,10 @@ fn Monitor.weigh(self, date: time.Date) -> List<Evidence> {
   }
 
   claim every i in 0..result.size {
-    (result[i].suspected_band > @rules.limit_band())
-      == may_be_above(@rules.pollutants[i], @series[i], date, @rules.limit_band())
+    every band: Size {
+      (result[i].suspected_band > band)
+        == may_be_above(@rules.pollutants[i], @series[i], date, band)
+    }
   }
 
   var found = List<Evidence>()
@@ -114,6 +119,21 @@ pub fn Monitor.bulletin(self, date: time.Date) -> Bulletin {
     }
   }
 
+  // No band is published while a doubt points to a worse one, unless the bulletin names the first
+  // such pollutant.
+  claim every i in 0..@series.size {
+    if result.verdict is :published(top)
+        and may_be_above(@rules.pollutants[i], @series[i], date, top.band) {
+      result.may_be_worse is some(suspect) and suspect <= i
+    }
+  }
+
+  claim if result.may_be_worse is some(suspect) {
+    suspect < @series.size
+      and result.verdict is :published(top)
+      and may_be_above(@rules.pollutants[suspect], @series[suspect], date, top.band)
+  }
+
   // The reductions aim at the next cleaner band, and leave out no pollutant that's above it.
   claim if result.verdict is :published(top) and top.band > 0 {
     (every cut in result.reductions { is_exact(@rules, result.evidence, top.band - 1, cut) })
@@ -137,6 +157,7 @@ pub fn Monitor.bulletin(self, date: time.Date) -> Bulletin {
       evidence: found,
       verdict: judged,
       proven_worse: none,
+      may_be_worse: none,
       standing: if is_over { :over } else { :unknown },
       put_over_by: if is_over { known.pollutant } else { none },
       reductions: [],
@@ -157,6 +178,7 @@ pub fn Monitor.bulletin(self, date: time.Date) -> Bulletin {
     evidence: found,
     verdict: judged,
     proven_worse,
+    may_be_worse: verdict.first_suspect(found, worst.band),
     standing,
     put_over_by: none,
     reductions: cuts,

@@ -12,7 +12,7 @@ pub data Row {
   index: Int?,
   pollutant: Text?,  // the one that sets the band, or that puts a day with no band over the limit
   standing: Standing,
-  note: Text,  // any hot spots, and then a higher proven index or why there's no band
+  note: Text,  // any hot spots, and then any warnings about the band, or why there's none
 }
 
 // Whether the row says what the monitor's bulletin does on the row's date, apart from its note.

@@ -143,6 +143,11 @@ pub fn worst_known(rules: Standard, evidence: [Evidence]) -> Rating {
     else panic("there's at least one pollutant")
 }
 
+// The first pollutant whose stuck or uncounted hours point to a band worse than this one.
+pub fn first_suspect(evidence: [Evidence], band: Size) -> Size? {
+  evidence.find_where(each => each.suspected_band > band)
+}
+
 // `evidence` has an entry for each of the standard's pollutants, in order.
 pub fn judge(rules: Standard, evidence: [Evidence]) -> Verdict {
   require evidence.size == rules.pollutants.size
@@ -229,8 +234,7 @@ pub fn judge(rules: Standard, evidence: [Evidence]) -> Verdict {
   }
 
   limit = rules.limit_band()
-  if worst.band <= limit
-      and evidence.find_where(each => each.suspected_band > limit) is some(suspect) {
+  if worst.band <= limit and first_suspect(evidence, limit) is some(suspect) {
     return :withheld(:may_be_over(suspect))
   }
 

@@ -40,14 +40,24 @@ fn higher_index_text(rules: Standard, floor: Rating) -> Text {
   "{culprit} puts the index at {floor.index} or more, but on too few valid hours to set it."
 }
 
+fn worse_band_text(rules: Standard, pollutant: Size) -> Text {
+  suspect = rules.pollutants[pollutant].name
+  "{suspect} may be in a worse band, on hours that are stuck or too few to count."
+}
+
 fn hot_spot_text(name: Str) -> Text { "Hot spot: {name} is over the limit." }
 
-// The sentences of a bulletin that have to go wherever its verdict does, on one line.
-internal fn note_text(rules: Standard, day: Bulletin, hot_spots: [Text]) -> Text {
+// The sentences that have to go wherever a verdict does, in a bulletin or in a row.
+fn notes(rules: Standard, day: Bulletin, hot_spots: [Text]) -> List<Text> {
   var sentences = hot_spots.map(name => hot_spot_text(name))
   if day.proven_worse is some(floor) { sentences.push(higher_index_text(rules, floor)) }
+  if day.may_be_worse is some(suspect) { sentences.push(worse_band_text(rules, suspect)) }
   if day.verdict is :withheld(shortfall) { sentences.push(shortfall_text(rules, shortfall)) }
-  sentences.join(" ")
+  sentences
+}
+
+internal fn note_text(rules: Standard, day: Bulletin, hot_spots: [Text]) -> Text {
+  notes(rules, day, hot_spots).join(" ")
 }
 
 fn reduction_text(rules: Standard, cut: Reduction) -> Text {
@@ -87,26 +97,23 @@ fn evidence_text(rules: Standard, position: Size, found: Evidence) -> Text {
 
 fn day_text(station: Monitor, day: Bulletin, hot_spots: [Text]) -> Text {
   rules = station.rules
-  alerts = hot_spots.map(name => "  {hot_spot_text(name)}\n").join("")
+  alerts = notes(rules, day, hot_spots).map(sentence => "  {sentence}\n").join("")
   var text = "{station.name}, {day.date}: "
   match day.verdict {
     :published(worst) => {
       band = "{rules.bands[worst.band].name} (index {worst.index})"
       text += "{band}, set by {rules.pollutants[worst.pollutant].name}, {standing_text(day.standing)}\n"
       text += alerts
-      if day.proven_worse is some(floor) { text += "  {higher_index_text(rules, floor)}\n" }
-
       if worst.band == 0 {
         text += "  This is the cleanest band.\n"
       } else {
         text += "  To reach {rules.bands[worst.band - 1].name}:\n"
       }
     }
-    :withheld(shortfall) => {
+    :withheld(_) => {
       contrast = if day.standing == :over { "but " } else { "" }
       text += "{standing_text(day.standing)}, {contrast}the evidence is too thin to publish a band\n"
       text += alerts
-      text += "  {shortfall_text(rules, shortfall)}\n"
       if day.put_over_by is some(culprit) {
         text += "  {rules.pollutants[culprit].name} puts the day over the limit.\n"
       }

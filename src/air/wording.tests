@@ -34,7 +34,11 @@ test "the cleanest band has nothing to cut" {
 
 test "a cut that rests on too few hours is marked as a minimum" {
   station = monitor_with([hours_of(12, 200), all_day(260), all_day(4), all_day(4)])
-  expect lines_for(station)[3] == "    cut PM2.5 by at least 10 µg/m³ (10%), to 90"
+  expect lines_for(station)[2..5] == [
+    "  PM2.5 may be in a worse band, on hours that are stuck or too few to count.",
+    "  To reach Moderate:",
+    "    cut PM2.5 by at least 10 µg/m³ (10%), to 90",
+  ]
 }
 
 test "a bulletin says when hours that are too few to count prove a higher index" {
@@ -43,6 +47,22 @@ test "a bulletin says when hours that are too few to count prove a higher index"
     "Okhla, 2026-11-01: Severe (index 402), set by PM10, over the limit",
     "  PM2.5 puts the index at 641 or more, but on too few valid hours to set it.",
     "  To reach Very Poor:",
+  ]
+}
+
+test "a warning names the first pollutant that may be in a worse band, and not the worst" {
+  station = monitor_with([
+    hours_of(2, 90),
+    all_day(150),
+    all_day(20),
+    all_day(10),
+    hours_of(1, 11),
+    hours_of(1, 900),
+  ])
+  expect lines_for(station)[..3] == [
+    "Okhla, 2026-11-01: Moderate (index 134), set by PM10, over the limit",
+    "  CO may be in a worse band, on hours that are stuck or too few to count.",
+    "  To reach Satisfactory:",
   ]
 }
 
