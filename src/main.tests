@@ -1194,3 +1194,12 @@ test "the warning of a worse band follows any hot spots and a higher index" with
         """)
   })
 }
+
+test "a long tally writes all its counts without separators" with scenarios {
+  with_example(() => {
+    write_file("rules", json.encode(standard_of(["PM10"])))
+    write_hours([hourly("Okhla", "PM10", about(24, 20))])
+    expect run_command("rules hours --tally-only --from 2024-01-01 --to 2026-11-01")
+      == tallied("2024-01-01 to 2026-11-01 (1036 days)", 1, 0, 1035)
+  })
+}
