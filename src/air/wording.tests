@@ -1,4 +1,7 @@
-import ./samples { date, hours_of, monitor_with }
+import ./logbook { Logbook }
+import ./placements { Placements }
+import ./samples { date, delhi, hours_of, monitor_with }
+import ./standard { Pollutant, PollutantCount }
 
 fn lines_for(station: Monitor) -> List<Text> {
   bulletin_text(station, date("2026-11-01")).lines().map(line => Text(line))
@@ -134,4 +137,62 @@ test "a monitor's figures are never printed under another's name" {
   expect bulletin_text(okhla, day).starts_with("Okhla, 2026-11-01: Severe")
   expect bulletin_text(silent, day).starts_with("Dwarka, 2026-11-01: unknown")
   expect tally_text(silent, period).ends_with("1 unknown\n")
+}
+
+// A pollutant that's judged on the last hour of each day alone.
+fn spot_check(name: Str) -> Pollutant {
+  Pollutant {
+    ..delhi().pollutants[0],
+    name,
+    average_hours: 1,
+    min_hours_per_average: 1,
+    min_hours_per_day: 1,
+    stuck_hours: 10_000,
+  }
+}
+
+test "each count in a tally is plain digits, however large" {
+  (hot, over, silent) = (each(1, 2, 1000), each(0, 999, 1000), each(0, 1, 12_000))
+  rules = Standard {
+    ..delhi(),
+    pollutants: [spot_check("PM2.5")],
+    min_pollutants: 1,
+    needs_one_of: [],
+  }
+
+  var book = Logbook(rules), places = Placements()
+  first = date("2026-11-01")
+  last = first.plus_days(hot + over + silent - 1) else panic("it's in the calendar")
+  period = Period { first, last }
+  for name in ["Market", "Park"] { places.add(name, "Saket", first) }
+  for i, day in period.dates()[..hot + over] {
+    book.add_reading("Market", "PM2.5", day, 23, :measured(80))
+    if i < hot { book.add_reading("Park", "PM2.5", day, 23, :measured(10)) }
+  }
+
+  saket = neighborhood.gather(book, places)[0]
+  days = if first == last { "1 day" } else { "{hot + over + silent} days" }
+  counts = "Saket, {first} to {last} ({days}): {hot} within the limit of Satisfactory, {over} over it, {silent} unknown"
+  hot_days = if hot == 1 { "1 day" } else { "{hot} days" }
+  expect tally_text(saket.pooled, period) == "{counts}\n"
+  expect neighborhood_tally_text(saket, period) == "{counts}; {hot_days} with a hot spot\n"
+}
+
+test "a count of pollutants is plain digits, however large" {
+  counted = each(2, 999, 1000)
+  like = spot_check("PM2.5")
+  sample = monitor_with([all_day(10), []]).series
+  station = Monitor {
+    name: "Okhla",
+    rules: Standard {
+      ..delhi(),
+      pollutants: List.filled_by(counted + 1, i => Pollutant { ..like, name: "p{i}" }),
+      min_pollutants: PollutantCount(counted + 1),
+      needs_one_of: [],
+    },
+    series: List.filled(counted, sample[0]) + [sample[1]],
+  }
+
+  expect lines_for(station)[1]
+    == "  Enough valid hours for {counted} pollutants, and a band needs {counted + 1}."
 }
