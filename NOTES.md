@@ -72,6 +72,7 @@
 - A row's note has the bulletin's sentences in the bulletin's order, with a space between them: each
   hot spot, and then the higher proven index and the warning of a worse band, or else the reason that
   there's no band. None of them has a column of its own.
+- Every count in a report is written without separators, as in "13150 days".
 - `--csv` with `--tally-only` is refused before any file is read.
 - A pollutant whose incomplete hours already put it above the next cleaner band gets a reduction too,
   worded "at least".

@@ -11,6 +11,11 @@ import ./verdict { Rating, Shortfall }
 
 fn figure(concentration: Concentration) -> Text { concentration.text().without_trailing_zeros() }
 
+// Int.with_noun would put commas in a large count, and a report's counts have none.
+fn count_text(count: Int, noun: Str) -> Text {
+  if count == 1 { "1 {noun}" } else { "{count} {noun}s" }
+}
+
 table standing_text(standing: Standing) -> Str {
   :within  => "within the limit"
   :over    => "over the limit"
@@ -20,7 +25,7 @@ table standing_text(standing: Standing) -> Str {
 fn shortfall_text(rules: Standard, shortfall: Shortfall) -> Text {
   match shortfall {
     :too_few_pollutants(counted) => {
-      "Enough valid hours for {counted.with_noun("pollutant", "pollutants")}, and a band needs {rules.min_pollutants}."
+      "Enough valid hours for {count_text(counted, "pollutant")}, and a band needs {rules.min_pollutants}."
     }
     :no_required_pollutant =>
       "A band needs enough valid hours of {rules.needs_one_of.join(" or ")}."
@@ -68,7 +73,7 @@ fn reduction_text(rules: Standard, cut: Reduction) -> Text {
 }
 
 fn hours_text(hours: HourCounts) -> Text {
-  var text = hours.valid.with_noun("valid hour", "valid hours")
+  var text = count_text(hours.valid, "valid hour")
   if hours.stuck > 0 { text += ", {hours.stuck} stuck" }
   if hours.impossible > 0 { text += ", {hours.impossible} impossible" }
   if hours.missing > 0 { text += ", {hours.missing} missing" }
@@ -126,7 +131,7 @@ fn day_text(station: Monitor, day: Bulletin, hot_spots: [Text]) -> Text {
 }
 
 fn counts_text(station: Monitor, period: Period, counts: Tally) -> Text {
-  days = "{period.first} to {period.last} ({counts.days().with_noun("day", "days")})"
+  days = "{period.first} to {period.last} ({count_text(counts.days(), "day")})"
   within = "{counts.within} within the limit of {station.rules.limit}"
   "{station.name}, {days}: {within}, {counts.over} over it, {counts.unknown} unknown"
 }
@@ -161,7 +166,7 @@ pub fn neighborhood_tally_text(area: Neighborhood, period: Period) -> Text {
   counts = area.tally(period)
   var text = counts_text(area.pooled, period, counts.pooled)
   if counts.hot_spot_days > 0 {
-    text += "; {counts.hot_spot_days.with_noun("day", "days")} with a hot spot"
+    text += "; {count_text(counts.hot_spot_days, "day")} with a hot spot"
   }
 
   text + "\n"
