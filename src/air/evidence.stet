@@ -156,6 +156,11 @@ fn first_end(pollutant: Pollutant, date: time.Date) -> Hour {
 
 // The period's average, if it has enough valid hours, and so does the day that it stands for.
 fn counted_figure(pollutant: Pollutant, day: Window, period: Window) -> Concentration? {
+  claim every level: Size {
+    ((result else 0).units > level)
+      == counts_above(pollutant, day.valid, period.valid, period.valid_total.units, level)
+  }
+
   if day.valid < pollutant.min_hours_per_day { return none }
   period.mean(pollutant.min_hours_per_average)
 }
@@ -163,12 +168,32 @@ fn counted_figure(pollutant: Pollutant, day: Window, period: Window) -> Concentr
 // Zeros in the missing hours may complete an average that leaves out the stuck and impossible ones,
 // and is higher for that.
 fn proven_figure(pollutant: Pollutant, day: Window, period: Window) -> Concentration {
+  spec total = period.valid_total.units
+  claim every level: Size {
+    (result.units > level)
+      == (total > level * period.span
+        or counts_above(
+          pollutant,
+          day.valid + day.missing,
+          period.valid + period.missing,
+          total,
+          level,
+        ))
+  }
+
   spotless = counted_figure(pollutant, day.with_spotless_gaps(), period.with_spotless_gaps())
   max(period.lower_bound(), spotless else 0)
 }
 
 // The two means are taken separately, so that a sensor frozen low can't dilute dirty valid hours.
 fn doubt_by_means(day: Window, is_all_counted: Bool) -> Concentration {
+  spec total = day.valid_total.units
+  claim every level: Size {
+    (result.units > level)
+      == ((not is_all_counted and total > level * day.valid)
+        or (day.stuck > 0 and total + day.stuck_total.units > level * (day.valid + day.stuck)))
+  }
+
   valid = if is_all_counted { none } else { day.mean() }
   with_stuck = if day.stuck > 0 { day.trusting_stuck().mean() } else { none }
   max(valid else 0, with_stuck else 0)
@@ -183,6 +208,27 @@ fn doubt_by_stuck_hours(pollutant: Pollutant, day: Window, period: Window) -> Co
     counted_figure(pollutant, trusted_day, trusted) else 0,
     proven_figure(pollutant, trusted_day, trusted),
   )
+}
+
+proof fn figures_follow_the_rules(
+  pollutant: Pollutant,
+  series: Series,
+  date: time.Date,
+  last: Hour,
+) {
+  require first_hour(date) <= last <= last_hour(date)
+
+  spec day = window(series, last_hour(date), 24)
+  spec period = window(series, last, pollutant.average_hours)
+  claim every level: Size {
+    (proven_figure(pollutant, day, period).units > level)
+      == is_proven_above(pollutant, series, date, last, level)
+  }
+
+  claim every level: Size {
+    (doubt_by_stuck_hours(pollutant, day, period).units > level)
+      == is_stuck_above(pollutant, series, date, last, level)
+  }
 }
 
 pub fn Evidence.new(pollutant: Pollutant, series: Series, date: time.Date) -> Evidence {
@@ -226,7 +272,42 @@ pub fn Evidence.new(pollutant: Pollutant, series: Series, date: time.Date) -> Ev
   day = window(series, last_hour(date), 24)
   var average: Concentration? = none, at_least: Concentration = 0
   var doubt: Concentration = 0, is_all_counted = true
-  for last in first_end(pollutant, date)..last_hour(date) + 1 {
+  first = first_end(pollutant, date)
+  for last in first..last_hour(date) + 1 {
+    invariant every level: Size {
+      (at_least.units > level)
+        == any done in first..last { is_proven_above(pollutant, series, date, done, level) }
+    }
+
+    invariant every level: Size {
+      (doubt.units > level)
+        == any done in first..last { is_stuck_above(pollutant, series, date, done, level) }
+    }
+
+    invariant if average is some(top) {
+      day.valid >= pollutant.min_hours_per_day
+        and any done in first..last { rolling_average(pollutant, series, done) == top }
+    }
+
+    invariant every done in first..last {
+      if day.valid >= pollutant.min_hours_per_day
+          and rolling_average(pollutant, series, done) is some(mean) {
+        average is some(top) and mean <= top
+      }
+    }
+
+    invariant every done in first..last {
+      average is not none
+        or day.valid < pollutant.min_hours_per_day
+        or valid_hours_in(series, done, pollutant.average_hours) < pollutant.min_hours_per_average
+    }
+
+    invariant is_all_counted == every done in first..last {
+      day.valid >= pollutant.min_hours_per_day
+        and valid_hours_in(series, done, pollutant.average_hours) >= pollutant.min_hours_per_average
+    }
+
+    proof figures_follow_the_rules(pollutant, series, date, last)
     period = window(series, last, pollutant.average_hours)
     match counted_figure(pollutant, day, period) {
       some(mean) => average = max(mean, average else 0)
@@ -237,7 +318,12 @@ pub fn Evidence.new(pollutant: Pollutant, series: Series, date: time.Date) -> Ev
     doubt = max(doubt, doubt_by_stuck_hours(pollutant, day, period))
   }
 
+  prove is_all_counted == not is_patchy(pollutant, series, date)
   doubt = max(doubt, doubt_by_means(day, is_all_counted))
+  prove every band in 0..pollutant.breakpoints.size - 1 {
+    (doubt > pollutant.breakpoints[band]) == may_be_above(pollutant, series, date, band)
+  }
+
   Evidence {
     hours: HourCounts {
       valid: day.valid,

@@ -1,13 +1,16 @@
 // Compares a day's bulletin with the one that it would have had if its sensors had done better.
 part of monitor
 
-import ./evidence { first_hour, last_hour }
+import ./averages { hours_with, stuck_hours_in, stuck_total_in, total_in, valid_hours_in }
+import ./evidence { first_hour, is_proven_above, is_stuck_above, last_hour, stands_for }
+import ./screening { Hour }
 import ./series { Status }
 import ./standard { Pollutant }
 
-// The first hour that the day's figures could depend on.
+// The first hour that the day's evidence depends on.
 spec fn reach(pollutant: Pollutant, date: time.Date) -> Int {
-  first_hour(date) - pollutant.average_hours + 1
+  first_end = if pollutant.daily is :closing { last_hour(date) } else { first_hour(date) }
+  min(first_hour(date), first_end - pollutant.average_hours + 1)
 }
 
 // Whether `spotless` has a valid zero for each hour that `patchy` is missing, and is otherwise the
@@ -20,6 +23,61 @@ spec fn fills_gaps(
 ) -> Bool {
   every hour in reach(pollutant, date)..last_hour(date) + 1 {
     spotless.hours.get(hour) == some(patchy.hours.get(hour) else :valid(0))
+  }
+}
+
+spec fn has_zeros_added(patchy: Series, spotless: Series, last: Hour, span: Int) -> Bool {
+  valid_hours_in(spotless, last, span)
+      == valid_hours_in(patchy, last, span) + hours_with(patchy, last, span, none)
+    and hours_with(spotless, last, span, none) == 0
+    and total_in(spotless, last, span) == total_in(patchy, last, span)
+    and stuck_hours_in(spotless, last, span) == stuck_hours_in(patchy, last, span)
+    and stuck_total_in(spotless, last, span) == stuck_total_in(patchy, last, span)
+}
+
+proof fn filling_adds_zeros(patchy: Series, spotless: Series, last: Hour, span: Int) {
+  require span >= 0, last - span >= Int.min_value()
+  require every hour in last - span + 1..last + 1 {
+    spotless.hours.get(hour) == some(patchy.hours.get(hour) else :valid(0))
+  }
+
+  decreases span
+
+  claim has_zeros_added(patchy, spotless, last, span)
+
+  if span > 0 { filling_adds_zeros(patchy, spotless, last - 1, span - 1) }
+}
+
+proof fn spotless_gaps_show_nothing_new(
+  pollutant: Pollutant,
+  patchy: Series,
+  spotless: Series,
+  date: time.Date,
+) {
+  require fills_gaps(pollutant, patchy, spotless, date)
+
+  spec floor = Evidence(pollutant, patchy, date).at_least
+  spec best = Evidence(pollutant, spotless, date)
+  claim best.at_least <= floor and (best.average else 0) <= floor
+  claim every band: Size {
+    if may_be_above(pollutant, spotless, date, band) { may_be_above(pollutant, patchy, date, band) }
+  }
+
+  filling_adds_zeros(patchy, spotless, last_hour(date), 24)
+  prove every last in first_hour(date)..last_hour(date) + 1 {
+    if stands_for(pollutant, date, last) {
+      has_zeros_added(patchy, spotless, last, pollutant.average_hours)
+    }
+  } by {
+    if stands_for(pollutant, date, last) {
+      filling_adds_zeros(patchy, spotless, last, pollutant.average_hours)
+    }
+  }
+
+  prove every last in first_hour(date)..last_hour(date) + 1 {
+    if stands_for(pollutant, date, last) {
+      not is_proven_above(pollutant, spotless, date, last, floor.units)
+    }
   }
 }
 
@@ -36,6 +94,45 @@ pub proof fn gaps_never_beat_spotless_air(patchy: Monitor, spotless: Monitor, da
   claim if day.verdict is :published(top) and best.verdict is :published(least) {
     least.band <= top.band
       and (best.proven_worse else least).index <= (day.proven_worse else top).index
+  }
+
+  // Nor does a gap clear a doubt that spotless air would have left.
+  claim every i, pollutant in patchy.rules.pollutants {
+    every band: Size {
+      if may_be_above(pollutant, spotless.series[i], date, band) {
+        may_be_above(pollutant, patchy.series[i], date, band)
+      }
+    }
+  } by {
+    spotless_gaps_show_nothing_new(pollutant, patchy.series[i], spotless.series[i], date)
+  }
+
+  spec rules = patchy.rules
+  prove every i, pollutant in rules.pollutants {
+    best.evidence[i].at_least <= day.evidence[i].at_least
+      and (best.evidence[i].average else 0) <= day.evidence[i].at_least
+  } by {
+    spotless_gaps_show_nothing_new(pollutant, patchy.series[i], spotless.series[i], date)
+  }
+
+  prove every i, pollutant in rules.pollutants {
+    floor = verdict.rate(rules, i, day.evidence[i].at_least)
+    proven = verdict.rate(rules, i, best.evidence[i].at_least)
+    counted = verdict.rate(rules, i, best.evidence[i].average else 0)
+    max(proven.band, counted.band) <= floor.band and max(proven.index, counted.index) <= floor.index
+  } by {
+    scale.dirtier_air_never_scores_lower(
+      rules.bands,
+      pollutant.breakpoints,
+      best.evidence[i].at_least,
+      day.evidence[i].at_least,
+    )
+    scale.dirtier_air_never_scores_lower(
+      rules.bands,
+      pollutant.breakpoints,
+      best.evidence[i].average else 0,
+      day.evidence[i].at_least,
+    )
   }
 }
 
@@ -55,6 +152,96 @@ spec fn trusts_stuck(
   }
 }
 
+spec fn has_stuck_added(frozen: Series, trusted: Series, last: Hour, span: Int) -> Bool {
+  valid_hours_in(trusted, last, span)
+      == valid_hours_in(frozen, last, span) + stuck_hours_in(frozen, last, span)
+    and hours_with(trusted, last, span, none) == hours_with(frozen, last, span, none)
+    and total_in(trusted, last, span)
+      == total_in(frozen, last, span) + stuck_total_in(frozen, last, span)
+    and (stuck_hours_in(frozen, last, span) > 0 or stuck_total_in(frozen, last, span) == 0)
+}
+
+proof fn trusting_adds_stuck_hours(frozen: Series, trusted: Series, last: Hour, span: Int) {
+  require span >= 0, last - span >= Int.min_value()
+  require every hour in last - span + 1..last + 1 {
+    trusted.hours.get(hour) == match frozen.hours.get(hour) {
+      some(:stuck(value)) => some(Status.valid(value))
+      other => other
+    }
+  }
+
+  decreases span
+
+  claim has_stuck_added(frozen, trusted, last, span)
+
+  if span > 0 {
+    trusting_adds_stuck_hours(frozen, trusted, last - 1, span - 1)
+  }
+}
+
+proof fn trusted_hours_show_nothing_new(
+  pollutant: Pollutant,
+  frozen: Series,
+  trusted: Series,
+  date: time.Date,
+  band: Size,
+) {
+  require trusts_stuck(pollutant, frozen, trusted, date), band < pollutant.breakpoints.size - 1
+  require not may_be_above(pollutant, frozen, date, band)
+  require Evidence(pollutant, frozen, date).highest_known() <= pollutant.breakpoints[band]
+
+  spec top = pollutant.breakpoints[band]
+  spec found = Evidence(pollutant, trusted, date)
+  claim found.highest_known() <= top
+
+  trusting_adds_stuck_hours(frozen, trusted, last_hour(date), 24)
+  prove every last in first_hour(date)..last_hour(date) + 1 {
+    if stands_for(pollutant, date, last) {
+      has_stuck_added(frozen, trusted, last, pollutant.average_hours)
+    }
+  } by {
+    if stands_for(pollutant, date, last) {
+      trusting_adds_stuck_hours(frozen, trusted, last, pollutant.average_hours)
+    }
+  }
+
+  prove every last in first_hour(date)..last_hour(date) + 1 {
+    if stands_for(pollutant, date, last) {
+      not is_proven_above(pollutant, frozen, date, last, top.units)
+        and not is_stuck_above(pollutant, frozen, date, last, top.units)
+    }
+  }
+
+  prove every last in first_hour(date)..last_hour(date) + 1 {
+    if stands_for(pollutant, date, last) {
+      not is_proven_above(pollutant, trusted, date, last, top.units)
+    }
+  }
+
+  prove found.at_least <= top
+  spec own = Evidence(pollutant, frozen, date)
+  prove every last in first_hour(date)..last_hour(date) + 1 {
+    if stands_for(pollutant, date, last)
+        and found.average is not none
+        and averages.rolling_average(pollutant, trusted, last) is some(mean) {
+      mean <= top
+    }
+  } by {
+    if stands_for(pollutant, date, last)
+        and found.average is not none
+        and averages.rolling_average(pollutant, trusted, last) is some(mean) {
+      if stuck_hours_in(frozen, last_hour(date), 24) == 0
+          and stuck_hours_in(frozen, last, pollutant.average_hours) == 0 {
+        prove has_enough_hours(pollutant, frozen, date)
+        prove averages.rolling_average(pollutant, frozen, last) == mean
+      } else {
+        prove total_in(trusted, last, pollutant.average_hours)
+          <= top.units * valid_hours_in(trusted, last, pollutant.average_hours)
+      }
+    }
+  }
+}
+
 // Discarding stuck hours never makes a dirty day pass for a clean one.
 pub proof fn stuck_hours_hide_no_dirty_day(frozen: Monitor, trusted: Monitor, date: time.Date) {
   require identical(trusted.rules, frozen.rules)
@@ -63,4 +250,72 @@ pub proof fn stuck_hours_hide_no_dirty_day(frozen: Monitor, trusted: Monitor, da
   }
 
   claim if trusted.bulletin(date).standing == :over { frozen.bulletin(date).standing != :within }
+
+  // Nor does it give a cleaner band without a warning.
+  spec rules = frozen.rules
+  claim every i, pollutant in rules.pollutants {
+    if frozen.bulletin(date).verdict is :published(top)
+        and frozen.bulletin(date).may_be_worse is none {
+      is_clean_enough(rules, i, trusted.bulletin(date).evidence[i], top.band)
+    }
+  } by {
+    if frozen.bulletin(date).verdict is :published(top)
+        and frozen.bulletin(date).may_be_worse is none
+        and top.band < rules.bands.size - 1 {
+      trusted_hours_show_nothing_new(pollutant, frozen.series[i], trusted.series[i], date, top.band)
+    }
+  }
+
+  spec limit = rules.limit_band()
+  if frozen.bulletin(date).standing == :within and limit < rules.bands.size - 1 {
+    prove every i, pollutant in rules.pollutants {
+      is_clean_enough(rules, i, trusted.bulletin(date).evidence[i], limit)
+    } by {
+      trusted_hours_show_nothing_new(pollutant, frozen.series[i], trusted.series[i], date, limit)
+    }
+  }
+}
+
+proof fn whole_hours_leave_no_gaps(series: Series, last: Hour, span: Int) {
+  require span >= 0, last - span >= Int.min_value()
+  require every hour in last - span + 1..last + 1 { series.hours.get(hour) is some(:valid(_)) }
+
+  decreases span
+
+  claim valid_hours_in(series, last, span) == span
+  claim stuck_hours_in(series, last, span) == 0 and hours_with(series, last, span, none) == 0
+
+  if span > 0 { whole_hours_leave_no_gaps(series, last - 1, span - 1) }
+}
+
+// A pollutant whose hours are all valid is judged by its counted average alone.
+pub proof fn whole_days_raise_no_doubt(pollutant: Pollutant, series: Series, date: time.Date) {
+  require every hour in reach(pollutant, date)..last_hour(date) + 1 {
+    series.hours.get(hour) is some(:valid(_))
+  }
+
+  spec found = Evidence(pollutant, series, date)
+  claim found.average is some(average) and found.at_least <= average
+  claim found.suspected_band == 0
+
+  spec span = pollutant.average_hours
+  whole_hours_leave_no_gaps(series, last_hour(date), 24)
+  prove every last in first_hour(date)..last_hour(date) + 1 {
+    if stands_for(pollutant, date, last) {
+      valid_hours_in(series, last, span) == span
+        and stuck_hours_in(series, last, span) == 0
+        and hours_with(series, last, span, none) == 0
+    }
+  } by {
+    if stands_for(pollutant, date, last) { whole_hours_leave_no_gaps(series, last, span) }
+  }
+
+  prove stands_for(pollutant, date, last_hour(date))
+  prove not may_be_above(pollutant, series, date, 0)
+  prove every last in first_hour(date)..last_hour(date) + 1 {
+    if stands_for(pollutant, date, last) {
+      averages.rolling_average(pollutant, series, last) is some(mean)
+        and mean <= (found.average else 0)
+    }
+  }
 }
