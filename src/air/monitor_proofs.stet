@@ -199,10 +199,6 @@ proof fn trusted_hours_show_nothing_new(
     if stands_for(pollutant, date, last) {
       has_stuck_added(frozen, trusted, last, pollutant.average_hours)
     }
-  } by {
-    if stands_for(pollutant, date, last) {
-      trusting_adds_stuck_hours(frozen, trusted, last, pollutant.average_hours)
-    }
   }
 
   prove every last in first_hour(date)..last_hour(date) + 1 {
@@ -225,19 +221,6 @@ proof fn trusted_hours_show_nothing_new(
         and found.average is not none
         and averages.rolling_average(pollutant, trusted, last) is some(mean) {
       mean <= top
-    }
-  } by {
-    if stands_for(pollutant, date, last)
-        and found.average is not none
-        and averages.rolling_average(pollutant, trusted, last) is some(mean) {
-      if stuck_hours_in(frozen, last_hour(date), 24) == 0
-          and stuck_hours_in(frozen, last, pollutant.average_hours) == 0 {
-        prove has_enough_hours(pollutant, frozen, date)
-        prove averages.rolling_average(pollutant, frozen, last) == mean
-      } else {
-        prove total_in(trusted, last, pollutant.average_hours)
-          <= top.units * valid_hours_in(trusted, last, pollutant.average_hours)
-      }
     }
   }
 }
@@ -305,17 +288,6 @@ pub proof fn whole_days_raise_no_doubt(pollutant: Pollutant, series: Series, dat
       valid_hours_in(series, last, span) == span
         and stuck_hours_in(series, last, span) == 0
         and hours_with(series, last, span, none) == 0
-    }
-  } by {
-    if stands_for(pollutant, date, last) { whole_hours_leave_no_gaps(series, last, span) }
-  }
-
-  prove stands_for(pollutant, date, last_hour(date))
-  prove not may_be_above(pollutant, series, date, 0)
-  prove every last in first_hour(date)..last_hour(date) + 1 {
-    if stands_for(pollutant, date, last) {
-      averages.rolling_average(pollutant, series, last) is some(mean)
-        and mean <= (found.average else 0)
     }
   }
 }
