@@ -26,7 +26,7 @@
 9. A neighborhood's valid hour comes only from valid readings of monitors standing there in that
    hour, and lies between their lowest and highest.
 10. Every hot spot is named and its day counted, and nothing else is.
-11. Rules 1 to 8 hold of a neighborhood's days too, on its pooled hours.
+11. Rules 1 to 8, and 14, hold of a neighborhood's days too, on its pooled hours.
 12. With `--csv`, each monitor or neighborhood in the report has exactly one row for each day of the
     period, even a day with no readings.
 13. Counting its rows by `standing` gives its tally's days within the limit, over it and unknown.

@@ -138,6 +138,25 @@ first such pollutant in the standard. The band, the standing and the cuts stay a
 
 That line follows any hot spots, and any higher index that incomplete hours prove.
 
+## Limits
+
+- **A short peak between gaps can still be missed.** Five hours of O3 at 150, with a gap of three on
+  each side and 20 otherwise, are in no counted average and lift no doubt over the limit of 100.
+- Impossible readings raise no doubt, however high they are.
+- A neighborhood's row says nothing of a monitor that's stuck or silent while another's hours are
+  valid. A monitor's line in its bulletin has just that monitor's band and standing, with no warnings.
+- There's no warning of a mistyped monitor in a row of neighborhoods if the real one has an earlier
+  row, of a factor that never applies, or of a file that's cut short inside its last number.
+- One mistyped year in the readings stretches everyone's period, unless you give `--from` and `--to`.
+- Extra columns are ignored, even one such as `to` or `unit` that changes a row's meaning.
+- A no-break or zero-width space makes a second name that looks the same, and a spreadsheet may run a
+  name such as `=1+1`.
+- In the library, a `Monitor` that's built by hand skips the screening.
+- A long average is slow if `daily` is `highest`, since each is summed afresh. With two pollutants
+  averaged over a year, a year of 40 monitors in ten neighborhoods takes about a minute.
+- `--csv` holds one monitor's or neighborhood's rows at a time, which takes 850 MB for the longest
+  period, of 10,000 years.
+
 ## The files
 
 **Readings** are CSV with the columns `monitor,time,pollutant,value`, in any order of rows. The time
@@ -228,14 +247,15 @@ Below, a pollutant is *known* to be above a band if its counted average or its p
   `stuck_hours` or more equal readings with no other possible reading between them on the clock,
   whatever order they arrived in. So a sensor that's frozen for that long is never believed, and a
   possible value that came fewer times is always kept.
-- **A missing hour never counts as clean air. This is proved of each average, but not of the day's
-  band.** An average is the mean of its valid hours alone, and is never below the lowest of them. A
-  valid hour is that hour's reading times the factor then in force, rounded up. A day's counts of
-  valid, stuck, impossible and missing hours are exact. But if a pollutant also has stuck or
-  impossible hours, a missing one can give the day a cleaner band than a reading of zero would, and
-  even bring it within the limit. That's an open bug, in [REVIEWS.md](REVIEWS.md).
+- **A missing hour never counts as clean air.** Whatever hours are stuck or impossible, put a valid
+  zero in each missing one, after screening and pooling. If the day is then over the limit, it's over
+  without them. If it has a band both ways, the zeros give no worse a band, and no higher an index,
+  counting a higher proven one. Any doubt that the zeros would leave is there without them too. An
+  average is the mean of its valid hours alone, and is never below the lowest of them. A valid hour is
+  that hour's reading times the factor then in force, rounded up. A day's counts of valid, stuck,
+  impossible and missing hours are exact.
 - **No band is published without the required valid hours and pollutants.** Nor is one published if
-  any pollutant's proven figure is in a worse one. Apart from the rule on stuck or uncounted hours
+  any pollutant's proven figure is in a worse one. Apart from the rule on doubts
   below, it's withheld for no other reason, and the reason that's given is true.
 - **The worst pollutant sets the band.** No counted pollutant has a higher index or band than the one
   that's named, and a tie goes to the first. An index is the table's line, rounded up. It lies in its
@@ -251,11 +271,18 @@ Below, a pollutant is *known* to be above a band if its counted average or its p
   to be over the limit. If such a day has no band, the bulletin holds the pollutant with the highest
   known index, the first on a tie. A day is within the limit exactly when it has a band that is, and
   any other day is unknown.
-- **No day is within the limit while its stuck or uncounted hours say otherwise,** by the two means
-  in "Days without a band". Those cover the whole day, so they can miss a peak of a few hours, and they
-  leave out impossible readings, however high. A band is withheld for this reason only if it would
-  have been within the limit, and the first such pollutant is the one that's named. Averages, proven
-  figures, indexes and reductions come from valid hours alone.
+- **No day is within the limit while a doubt points over it,** by the doubts in "Days without a
+  band". A band is withheld for this reason only if it would have been within the limit, and the first
+  such pollutant is the one that's named. No stuck or impossible value enters an average, a proven
+  figure, an index or a reduction.
+- **No band is published while a doubt points to a worse one, unless the bulletin holds the first such
+  pollutant,** as `may_be_worse`. It holds none otherwise. Printing that warning is only tested.
+- **Stuck hours hide no dirty day.** A day that would be over the limit if its stuck hours were valid
+  is never within it. If any pollutant would then be known to be above the published band, the bulletin
+  holds a warning.
+- **A pollutant whose hours are all valid is judged by its counted average alone.** If they're valid
+  all day, and as far back as its averages reach, it's counted, raises no doubt and proves no higher
+  figure.
 - **A monitor stands where its latest row puts it.** A row is refused exactly if it contradicts an
   earlier one, and then nothing changes. Each neighborhood that a row names is listed once, in order
   of name, and no other is. The monitors with a reading before their first row, or with readings and
@@ -294,11 +321,11 @@ discarding don't cover one that a caller builds by hand.
 
 - Reading JSON and CSV, including times, numbers, blanks, extra columns and line breaks in cells,
   and which message a refusal gives.
-- The wording, including naming the pollutant, saying "at least" and warning of a higher index. It's
-  compared with the same days' bulletins once their gaps are filled with zeros, but only on days with
-  no stuck or impossible hours. The lines on hot spots and on a neighborhood's monitors are tested by
-  examples.
-- A row's note, including its hot spots and a higher index, and writing the row as a line of CSV.
+- The wording, including naming the pollutant, saying "at least", warning of a higher index or a worse
+  band, and writing counts without separators. The two warnings are compared with the same days'
+  bulletins once their gaps are filled with zeros, or their stuck hours made valid. The lines on hot
+  spots and on a neighborhood's monitors are tested by examples.
+- A row's note, including its hot spots and those warnings, and writing the row as a line of CSV.
 - The command: merging its files, choosing the period, printing each monitor or neighborhood under
   its own name, its warnings and their order, and its exit codes.
 
@@ -306,9 +333,5 @@ The tests also compare the library, from CSV to bulletins, tallies and rows, wit
 on 800 random networks of up to three monitors, with changing factors and fractional readings, and on
 1,500 whose monitors move among neighborhoods. A script runs two million readings through the command,
 which takes a second or two and 260 MB, or about three seconds and 280 MB by neighborhood.
-
-Each average is summed afresh, so a long one is slow if `daily` is `highest`. With two pollutants
-averaged over a year, each year of a monitor takes about four seconds. `--csv` holds one monitor's or
-neighborhood's rows at a time, which takes 850 MB for the longest period, of 10,000 years.
 
 NOTES.md has the open questions and the smaller rules.

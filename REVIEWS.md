@@ -1,5 +1,8 @@
 # Reviews
 
+Both bugs below, and gaps 3 and 4, have since been fixed. The owner chose to leave the other gaps,
+which README.md gives under "Limits".
+
 ## 2027-01-07, of 987010b
 
 One bug, and some gaps for the owner. Figures use example/standard.json.

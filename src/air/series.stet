@@ -8,7 +8,7 @@ pub type Factor = Millionths where 0 < it <= 1000
 // A factor applies from its hour until the next one starts, so a new one doesn't rewrite the past.
 pub data Calibration { from: Hour, factor: Factor }
 
-// A stuck hour's value is only ever a reason to withhold a band.
+// A stuck hour's value is only ever a reason to withhold a band, or to warn of a worse one.
 pub type Status = valid(Concentration) | stuck(Concentration) | impossible
 
 // An hour with no entry is missing.
