@@ -334,4 +334,4 @@ on 800 random networks of up to three monitors, with changing factors and fracti
 1,500 whose monitors move among neighborhoods. A script runs two million readings through the command,
 which takes a second or two and 260 MB, or about three seconds and 280 MB by neighborhood.
 
-NOTES.md has the open questions and the smaller rules.
+NOTES.md has the rules that must always hold, and the smaller ones.
