@@ -1,9 +1,8 @@
 // These tests run the real main on a simulated machine.
 import json
 import server/scenarios { CommandResult, read_file_bytes, run_command, start_command, write_file }
-import ./air/scale
+import ./air/samples { about, hourly, sheet_of, standard_json, standard_of }
 
-const standard_json: [u8] = embed "../example/standard.json"
 const readings_csv: [u8] = embed "../example/readings.csv"
 const calibration_csv: [u8] = embed "../example/calibration.csv"
 const report: [u8] = embed "../example/report.txt"
@@ -13,9 +12,35 @@ fn with_example(scene: fn()) {
     write_file("rules", standard_json)
     write_file("hours", readings_csv)
     write_file("factors", calibration_csv)
-    write_file("empty", "monitor,time,pollutant,value\n")
+    write_hours([], "empty")
     scene()
   })
+}
+
+fn write_standard(rules: Standard) { write_file("rules", json.encode(rules)) }
+
+fn write_hours(rows: [Text], path: Str = "hours") { write_file(path, sheet_of(rows)) }
+
+fn write_factors(rows: [Str], path: Str = "factors") {
+  write_file(path, "monitor,pollutant,from,factor\n{rows.join("\n")}\n")
+}
+
+fn write_places(rows: [Str], path: Str = "places") {
+  write_file(path, "monitor,neighborhood,from\n{rows.join("\n")}\n")
+}
+
+fn printed(lines: Str) -> CommandResult { CommandResult { stdout: "{lines}\n" } }
+
+fn tabled(lines: Str) -> CommandResult {
+  printed("name,date,band,index,pollutant,standing,note\n{lines}")
+}
+
+fn factors_warning(monitor_name: Str) -> Text {
+  "airbands: warning: {monitor_name} has calibration factors but no readings\n"
+}
+
+fn uncovered_warning(monitor_name: Str) -> Text {
+  "airbands: warning: {monitor_name} has readings that no row of neighborhoods covers\n"
 }
 
 fn refused(exit_code: u8, message: Str) -> CommandResult {
@@ -62,8 +87,8 @@ test "every calibration file counts, and not just the last" with scenarios {
 
 test "files that contradict each other are refused" with scenarios {
   with_example(() => {
-    write_file("first", "monitor,time,pollutant,value\nOkhla,2026-11-02 09:00,PM2.5,400\n")
-    write_file("second", "monitor,time,pollutant,value\nOkhla,2026-11-02 09:00,PM2.5,40\n")
+    write_hours([hourly("Okhla", "PM2.5", [400], first: 33)], "first")
+    write_hours([hourly("Okhla", "PM2.5", [40], first: 33)], "second")
     expect run_command("rules first second")
       == refused(1, "second: line 2: PM2.5: this hour already has a different reading")
   })
@@ -95,7 +120,7 @@ test "the period may be narrower or wider than the readings" with scenarios {
     )
       == CommandResult {
         ..tallied("2026-11-01 to 2026-11-01 (1 day)", 0, 0, 1),
-        stderr: warning("Okhla"),
+        stderr: factors_warning("Okhla"),
       }
   })
 }
@@ -183,50 +208,16 @@ test "a damaged file is refused, or else every day is still counted" (
   })
 }
 
-// The example's standard, with just PM2.5 and PM10.
-fn write_particle_standard(
-  min_pollutants: standard.PollutantCount,
-  needs_one_of: [scale.Name] = [],
-) {
-  whole = Standard.parse(standard_json)
-  rules = Standard { ..whole, pollutants: whole.pollutants[..2], min_pollutants, needs_one_of }
-  write_file("rules", json.encode(rules))
-}
-
-// Readings that average `level`, and vary enough not to be stuck.
-fn about(count: Size, level: Int) -> List<Int> {
-  var values = List<Int>()
-  for _ in 0..count / 2 { values.extend([level - 1, level + 1]) }
-  values.grow_to(count, level)
-  values
-}
-
-// One monitor's hours from the start of 2026-11-01.
-data Particles { monitor: Text, pm25: List<Int>, pm10: List<Int> = about(24, 90) }
-
-fn write_particles(days: [Particles]) {
-  var sheet = "monitor,time,pollutant,value\n"
-  for day in days {
-    for (name, values) in [("PM2.5", day.pm25), ("PM10", day.pm10)] {
-      for hour, value in values {
-        sheet += "{day.monitor},2026-11-01 {hour.zero_pad(2)}:00,{name},{value}\n"
-      }
-    }
-  }
-
-  write_file("hours", sheet)
-}
-
-fn printed(lines: Str) -> CommandResult { CommandResult { stdout: "{lines}\n" } }
-
 test "hours that are pinned high withhold a band within the limit, but not one over it"
     with scenarios {
   with_example(() => {
-    write_particle_standard(1)
+    write_standard(standard_of(["PM2.5", "PM10"]))
     pm25 = about(16, 50) + List.filled(8, 999)
-    write_particles([
-      Particles { monitor: "Okhla", pm25 },
-      Particles { monitor: "Rohini", pm25, pm10: about(24, 200) },
+    write_hours([
+      hourly("Okhla", "PM2.5", pm25),
+      hourly("Okhla", "PM10", about(24, 90)),
+      hourly("Rohini", "PM2.5", pm25),
+      hourly("Rohini", "PM10", about(24, 200)),
     ])
     expect run_command("rules hours") == printed("""
       Okhla, 2026-11-01: unknown, the evidence is too thin to publish a band
@@ -251,11 +242,14 @@ test "hours that are pinned high withhold a band within the limit, but not one o
 test "too few hours withhold a band if their mean is over the limit, whatever is stuck"
     with scenarios {
   with_example(() => {
-    write_particle_standard(1)
-    write_particles([
-      Particles { monitor: "Dwarka", pm25: about(15, 60) },
-      Particles { monitor: "Okhla", pm25: about(15, 95) },
-      Particles { monitor: "Rohini", pm25: about(15, 95) + List.filled(9, 0) },
+    write_standard(standard_of(["PM2.5", "PM10"]))
+    write_hours([
+      hourly("Dwarka", "PM2.5", about(15, 60)),
+      hourly("Dwarka", "PM10", about(24, 90)),
+      hourly("Okhla", "PM2.5", about(15, 95)),
+      hourly("Okhla", "PM10", about(24, 90)),
+      hourly("Rohini", "PM2.5", about(15, 95) + List.filled(9, 0)),
+      hourly("Rohini", "PM10", about(24, 90)),
     ])
     expect run_command("rules hours") == printed("""
       Dwarka, 2026-11-01: Satisfactory (index 90), set by PM10, within the limit
@@ -286,15 +280,14 @@ test "too few hours withhold a band if their mean is over the limit, whatever is
 
 test "stuck hours are calibrated, and a mean on the breakpoint isn't over" with scenarios {
   with_example(() => {
-    write_particle_standard(1)
-    write_particles([
-      Particles { monitor: "Okhla", pm25: about(16, 100) + List.filled(8, 160) },
-      Particles { monitor: "Rohini", pm25: about(16, 100) + List.filled(8, 161) },
+    write_standard(standard_of(["PM2.5", "PM10"]))
+    write_hours([
+      hourly("Okhla", "PM2.5", about(16, 100) + List.filled(8, 160)),
+      hourly("Okhla", "PM10", about(24, 90)),
+      hourly("Rohini", "PM2.5", about(16, 100) + List.filled(8, 161)),
+      hourly("Rohini", "PM10", about(24, 90)),
     ])
-    write_file(
-      "factors",
-      "monitor,pollutant,from,factor\nOkhla,PM2.5,2026-10-01,0.5\nRohini,PM2.5,2026-10-01,0.5\n",
-    )
+    write_factors(["Okhla,PM2.5,2026-10-01,0.5", "Rohini,PM2.5,2026-10-01,0.5"])
     expect run_command("rules hours --calibration factors") == printed("""
       Okhla, 2026-11-01: Satisfactory (index 90), set by PM10, within the limit
         To reach Good:
@@ -317,8 +310,8 @@ test "stuck hours are calibrated, and a mean on the breakpoint isn't over" with 
 
 test "a day is still over the limit when its worst pollutant has too few hours" with scenarios {
   with_example(() => {
-    write_particle_standard(1)
-    write_particles([Particles { monitor: "Okhla", pm25: about(15, 400), pm10: about(24, 200) }])
+    write_standard(standard_of(["PM2.5", "PM10"]))
+    write_hours([hourly("Okhla", "PM2.5", about(15, 400)), hourly("Okhla", "PM10", about(24, 200))])
     expect run_command("rules hours") == printed("""
       Okhla, 2026-11-01: over the limit, but the evidence is too thin to publish a band
         PM2.5 is at least Very Poor, but on too few valid hours to set the band.
@@ -333,12 +326,15 @@ test "a day is still over the limit when its worst pollutant has too few hours" 
 
 test "a day with too few pollutants is over exactly if its valid hours show it" with scenarios {
   with_example(() => {
-    write_particle_standard(2)
-    write_particles([
-      Particles { monitor: "Dwarka", pm25: [], pm10: about(16, 101) },
-      Particles { monitor: "Okhla", pm25: about(12, 120) },
-      Particles { monitor: "Rohini", pm25: about(12, 121), pm10: about(12, 400) },
-      Particles { monitor: "Saket", pm25: List.filled(24, 999) },
+    write_standard(standard_of(["PM2.5", "PM10"], min_pollutants: 2))
+    write_hours([
+      hourly("Dwarka", "PM10", about(16, 101)),
+      hourly("Okhla", "PM2.5", about(12, 120)),
+      hourly("Okhla", "PM10", about(24, 90)),
+      hourly("Rohini", "PM2.5", about(12, 121)),
+      hourly("Rohini", "PM10", about(12, 400)),
+      hourly("Saket", "PM2.5", List.filled(24, 999)),
+      hourly("Saket", "PM10", about(24, 90)),
     ])
     expect run_command("rules hours") == printed("""
       Dwarka, 2026-11-01: over the limit, but the evidence is too thin to publish a band
@@ -390,15 +386,11 @@ test "two ditto marks get a sheet refused, and don't hide the rows between them"
   })
 }
 
-fn warning(monitor_name: Str) -> Text {
-  "airbands: warning: {monitor_name} has calibration factors but no readings\n"
-}
-
 test "a mistyped monitor's factor gets a warning, and the report still goes out" with scenarios {
   with_example(() => {
-    write_particle_standard(1)
-    write_particles([Particles { monitor: "Okhla", pm25: about(24, 50) }])
-    write_file("factors", "monitor,pollutant,from,factor\nokhla,PM2.5,2026-10-01,1.5\n")
+    write_standard(standard_of(["PM2.5", "PM10"]))
+    write_hours([hourly("Okhla", "PM2.5", about(24, 50)), hourly("Okhla", "PM10", about(24, 90))])
+    write_factors(["okhla,PM2.5,2026-10-01,1.5"])
     published = printed("""
       Okhla, 2026-11-01: Satisfactory (index 90), set by PM10, within the limit
         To reach Good:
@@ -417,7 +409,7 @@ test "a mistyped monitor's factor gets a warning, and the report still goes out"
       okhla, 2026-11-01 to 2026-11-01 (1 day): 0 within the limit of Satisfactory, 0 over it, 1 unknown
       """)
     expect run_command("rules hours --calibration factors")
-      == CommandResult { ..published, stderr: warning("okhla") }
+      == CommandResult { ..published, stderr: factors_warning("okhla") }
   })
 }
 
@@ -459,60 +451,20 @@ test "just the monitors with factors and no row of readings get a warning, once 
       "rules hours0 hours1 --calibration factors0 --calibration factors1 --from 2026-11-01 --tally-only"
     )
     expect outcome.exit_code == 0
-    expect outcome.stderr == unread.map(site => warning(site.cell)).join("")
+    expect outcome.stderr == unread.map(site => factors_warning(site.cell)).join("")
   })
-}
-
-// The example's standard with just PM2.5, averaged over a day or else over 8 hours.
-fn write_pm25_standard(daily: standard.Daily = :closing) {
-  whole = Standard.parse(standard_json)
-  pm25 = match daily {
-    :closing => whole.pollutants[0]
-    :highest => standard.Pollutant {
-      ..whole.pollutants[0],
-      daily,
-      average_hours: 8,
-      min_hours_per_average: 6,
-    }
-  }
-
-  write_file("rules", json.encode(Standard {
-    ..whole,
-    pollutants: [pm25],
-    min_pollutants: 1,
-    needs_one_of: [],
-  }))
-}
-
-// Rows of readings for one hour after another, counted from the start of 2026-11-01.
-fn hourly<T: Shown>(monitor: Str, pollutant: Str, values: [T], first: Int = 0) -> Text {
-  var rows = ""
-  for i, value in values {
-    (day, hour) = ((first + i) / 24 + 1, (first + i) % 24)
-    rows += "{monitor},2026-11-{day.zero_pad(2)} {hour.zero_pad(2)}:00,{pollutant},{value}\n"
-  }
-
-  rows
-}
-
-fn write_hours(rows: [Text]) {
-  write_file("hours", "monitor,time,pollutant,value\n{rows.join("")}")
-}
-
-fn write_places(rows: [Str], path: Str = "places") {
-  write_file(path, "monitor,neighborhood,from\n{rows.join("\n")}\n")
 }
 
 test "patchy monitors give their neighborhood a band that none of them has" with scenarios {
   with_example(() => {
-    write_particle_standard(2)
+    write_standard(standard_of(["PM2.5", "PM10"], min_pollutants: 2))
     write_hours([
       hourly("Market", "PM2.5", about(14, 200)),
       hourly("Park", "PM2.5", about(14, 70), first: 10),
       hourly("School", "PM10", about(24, 180)),
     ])
     write_places(["School,Okhla,2026-10-01", "Park,Okhla,2026-10-01", "Market,Okhla,2026-10-01"])
-    write_file("factors", "monitor,pollutant,from,factor\nMarket,PM2.5,2026-10-01,0.5\n")
+    write_factors(["Market,PM2.5,2026-10-01,0.5"])
     expect run_command("rules hours --neighborhoods places --calibration factors") == printed("""
       Okhla, 2026-11-01: Moderate (index 184), set by PM2.5, over the limit
         To reach Satisfactory:
@@ -531,7 +483,7 @@ test "patchy monitors give their neighborhood a band that none of them has" with
 
 test "a clean park doesn't hide a dirty market" with scenarios {
   with_example(() => {
-    write_pm25_standard()
+    write_standard(standard_of(["PM2.5"]))
     write_hours([
       hourly("Depot", "PM2.5", about(24, 70)),
       hourly("Market", "PM2.5", about(24, 95)),
@@ -556,7 +508,7 @@ test "a clean park doesn't hide a dirty market" with scenarios {
 
 test "a neighborhood's hour is stuck only if no monitor's is valid" with scenarios {
   with_example(() => {
-    write_pm25_standard()
+    write_standard(standard_of(["PM2.5"]))
     write_hours([
       hourly("Market", "PM2.5", about(16, 50) + List.filled(6, 100) + [-1]),
       hourly("Park", "PM2.5", about(16, 40) + List.filled(6, 0)),
@@ -567,7 +519,7 @@ test "a neighborhood's hour is stuck only if no monitor's is valid" with scenari
       "Market,Okhla,2026-10-01", "Park,Okhla,2026-10-01", "Depot,Rohini,2026-10-01",
       "School,Rohini,2026-10-01",
     ])
-    write_file("factors", "monitor,pollutant,from,factor\nMarket,PM2.5,2026-10-01,1.1\n")
+    write_factors(["Market,PM2.5,2026-10-01,1.1"])
     expect run_command("rules hours --neighborhoods places --calibration factors") == printed("""
       Okhla, 2026-11-01: unknown, the evidence is too thin to publish a band
         PM2.5 may be over the limit, on hours that are stuck or too few to count.
@@ -591,7 +543,11 @@ test "a neighborhood's hour is stuck only if no monitor's is valid" with scenari
 
 test "a dirty evening stays in its neighborhood when the monitor moves" with scenarios {
   with_example(() => {
-    write_pm25_standard(:highest)
+    var rules = standard_of(["PM2.5"])
+    rules.pollutants[0].daily = :highest
+    rules.pollutants[0].min_hours_per_average = 6
+    rules.pollutants[0].average_hours = 8
+    write_standard(rules)
     write_hours([hourly("Van", "PM2.5", about(16, 20) + about(8, 200) + about(24, 20))])
     write_places(["Van,Okhla,2026-10-01", "Van,Rohini,2026-11-02"])
     expect run_command("rules hours --neighborhoods places") == printed("""
@@ -626,7 +582,7 @@ test "a dirty evening stays in its neighborhood when the monitor moves" with sce
 
 test "a monitor may move while it's stuck, stand nowhere, or have no readings" with scenarios {
   with_example(() => {
-    write_pm25_standard()
+    write_standard(standard_of(["PM2.5"]))
     write_hours([
       hourly("Van", "PM2.5", about(21, 40) + List.filled(6, 45) + about(21, 40) + about(24, 300)),
     ])
@@ -676,7 +632,7 @@ test "a monitor may move while it's stuck, stand nowhere, or have no readings" w
 
 test "each pooled hour is rounded up, and an unknown day may have a hot spot" with scenarios {
   with_example(() => {
-    write_particle_standard(2)
+    write_standard(standard_of(["PM2.5", "PM10"], min_pollutants: 2))
     write_hours([
       hourly("Market", "PM2.5", List.filled_by(24, hour => [49.999, 50.001][hour % 2])),
       hourly("Market", "PM10", about(24, 40)),
@@ -714,7 +670,7 @@ test "each pooled hour is rounded up, and an unknown day may have a hot spot" wi
 
 test "a hot spot comes even before the line on a higher index" with scenarios {
   with_example(() => {
-    write_particle_standard(1)
+    write_standard(standard_of(["PM2.5", "PM10"]))
     write_hours([
       hourly("Market", "PM10", about(24, 110)),
       hourly("Park", "PM10", about(24, 10)),
@@ -760,14 +716,10 @@ test "the sheets together have to name a neighborhood, which needs no readings" 
   })
 }
 
-fn uncovered(monitor_name: Str) -> Text {
-  "airbands: warning: {monitor_name} has readings that no row of neighborhoods covers\n"
-}
-
 test "a monitor that's mistyped in the neighborhoods gets a warning, and the run goes on"
     with scenarios {
   with_example(() => {
-    write_pm25_standard()
+    write_standard(standard_of(["PM2.5"]))
     write_hours([
       hourly("Market", "PM2.5", about(48, 300)),
       hourly("Park", "PM2.5", about(48, 20)),
@@ -780,7 +732,7 @@ test "a monitor that's mistyped in the neighborhoods gets a warning, and the run
     counts = "2 within the limit of Satisfactory, 0 over it, 0 unknown; 2 days with a hot spot"
     expect run_command("rules hours --neighborhoods places --tally-only") == CommandResult {
       stdout: "Okhla, 2026-11-01 to 2026-11-02 (2 days): {counts}\n",
-      stderr: uncovered("Market"),
+      stderr: uncovered_warning("Market"),
     }
   })
 }
@@ -804,11 +756,14 @@ test "any reading before a monitor's first row gets one warning, after those of 
       "Stored,Okhla,2026-11-02",
       "Stored,,2026-11-01",
     ])
-    write_file("factors", "monitor,pollutant,from,factor\nZoo,CO,2026-10-01,2\n")
+    write_factors(["Zoo,CO,2026-10-01,2"])
     command = "rules hours --neighborhoods places --calibration factors --tally-only"
     expect run_command("{command} --from 2026-11-02") == CommandResult {
       ..tallied("2026-11-02 to 2026-11-02 (1 day)", 0, 0, 1),
-      stderr: warning("Zoo") + uncovered("Impossible") + uncovered("Late") + uncovered("Unlisted"),
+      stderr: factors_warning("Zoo")
+        + uncovered_warning("Impossible")
+        + uncovered_warning("Late")
+        + uncovered_warning("Unlisted"),
     }
 
     expect run_command("{command} --from 2026-11-03")
@@ -816,13 +771,9 @@ test "any reading before a monitor's first row gets one warning, after those of 
   })
 }
 
-fn tabled(lines: Str) -> CommandResult {
-  printed("name,date,band,index,pollutant,standing,note\n{lines}")
-}
-
 test "the table has a row for each monitor and day, even a silent one" with scenarios {
   with_example(() => {
-    write_particle_standard(1)
+    write_standard(standard_of(["PM2.5", "PM10"]))
     write_hours([
       hourly("Park", "PM2.5", about(24, 30)),
       hourly("Park", "PM10", about(24, 80)),
@@ -844,7 +795,7 @@ test "the table has a row for each monitor and day, even a silent one" with scen
 
 test "a row without a band names the pollutant that puts the day over" with scenarios {
   with_example(() => {
-    write_particle_standard(2)
+    write_standard(standard_of(["PM2.5", "PM10"], min_pollutants: 2))
     write_hours([hourly("Okhla", "PM2.5", about(24, 200) + about(24, 20))])
     expect run_command("rules hours --csv") == tabled("""
       Okhla,2026-11-01,,,PM2.5,over,"Enough valid hours for 1 pollutant, and a band needs 2."
@@ -855,7 +806,7 @@ test "a row without a band names the pollutant that puts the day over" with scen
 
 test "a row's note says why its band was withheld" with scenarios {
   with_example(() => {
-    write_particle_standard(1, needs_one_of: ["PM10"])
+    write_standard(standard_of(["PM2.5", "PM10"], needs_one_of: ["PM10"]))
     write_hours([
       hourly("Okhla", "PM2.5", about(12, 400)),
       hourly("Okhla", "PM2.5", about(16, 20) + List.filled(8, 999) + about(24, 20), first: 24),
@@ -871,7 +822,7 @@ test "a row's note says why its band was withheld" with scenarios {
 
 test "a name in the table is quoted only if it has to be" with scenarios {
   with_example(() => {
-    write_particle_standard(1)
+    write_standard(standard_of(["PM2.5", "PM10"]))
     (with_comma, with_quotes) = (`"Okhla, Phase 2"`, `"The ""Van"""`)
     write_hours([
       hourly(with_comma, "PM2.5", about(24, 45)),
@@ -888,12 +839,9 @@ test "a name in the table is quoted only if it has to be" with scenarios {
 
 test "the table has the report's period, factors and warnings" with scenarios {
   with_example(() => {
-    write_particle_standard(1)
+    write_standard(standard_of(["PM2.5", "PM10"]))
     write_hours([hourly("Market", "PM2.5", about(24, 200) + about(24, 90))])
-    write_file(
-      "factors",
-      "monitor,pollutant,from,factor\nMarket,PM2.5,2026-10-01,0.5\nDepot,PM2.5,2026-10-01,1.1\n",
-    )
+    write_factors(["Market,PM2.5,2026-10-01,0.5", "Depot,PM2.5,2026-10-01,1.1"])
     published = tabled("""
       Depot,2026-11-02,,,,unknown,"Enough valid hours for 0 pollutants, and a band needs 1."
       Depot,2026-11-03,,,,unknown,"Enough valid hours for 0 pollutants, and a band needs 1."
@@ -901,13 +849,13 @@ test "the table has the report's period, factors and warnings" with scenarios {
       Market,2026-11-03,,,,unknown,"Enough valid hours for 0 pollutants, and a band needs 1."
       """)
     expect run_command("rules hours --csv --calibration factors --from 2026-11-02 --to 2026-11-03")
-      == CommandResult { ..published, stderr: warning("Depot") }
+      == CommandResult { ..published, stderr: factors_warning("Depot") }
   })
 }
 
 test "with neighborhoods, the table has a row for each of them and each day" with scenarios {
   with_example(() => {
-    write_particle_standard(1)
+    write_standard(standard_of(["PM2.5", "PM10"]))
     write_hours([
       hourly("Market", "PM2.5", about(24, 100) + about(24, 48)),
       hourly("Van", "PM2.5", about(24, 140) + about(24, 24)),
@@ -924,7 +872,7 @@ test "with neighborhoods, the table has a row for each of them and each day" wit
 
 test "a row with a band hides neither a hot spot nor a higher index" with scenarios {
   with_example(() => {
-    write_particle_standard(1)
+    write_standard(standard_of(["PM2.5", "PM10"]))
     write_hours([
       hourly("Market", "PM10", about(24, 110)),
       hourly("Park", "PM10", about(24, 10)),
@@ -936,7 +884,7 @@ test "a row with a band hides neither a hot spot nor a higher index" with scenar
       Okhla,2026-11-01,Satisfactory,60,PM10,within,"Hot spot: Market is over the limit. PM2.5 puts the index at 63 or more, but on too few valid hours to set it."
       """)
     expect run_command("rules hours --csv --neighborhoods places")
-      == CommandResult { ..published, stderr: uncovered("Stray") }
+      == CommandResult { ..published, stderr: uncovered_warning("Stray") }
   })
 }
 
@@ -962,16 +910,9 @@ test "a refused run prints no headings" with scenarios {
   })
 }
 
-// The example's standard with just these pollutants, any one of which is enough for a band.
-fn standard_of(names: [Str]) -> Standard {
-  whole = Standard.parse(standard_json)
-  pollutants = whole.pollutants.filter(pollutant => names.has(pollutant.name))
-  Standard { ..whole, pollutants, min_pollutants: 1, needs_one_of: [] }
-}
-
 test "a blank hour beside impossible ones doesn't beat a spotless hour" with scenarios {
   with_example(() => {
-    write_file("rules", json.encode(standard_of(["PM10", "CO"])))
+    write_standard(standard_of(["PM10", "CO"]))
     morning = List.filled_by(14, hour => [0.1, 0.3][hour % 2]) + [0.2]
     co = morning + List.filled(3, -999.0) + [2.9, 3.1, 2.9, 3.1, 3.0]
     write_hours([
@@ -1015,7 +956,7 @@ test "a blank hour beside impossible ones doesn't beat a spotless hour" with sce
 test "a blank hour beside stuck ones gives no cleaner a band, index or cut than a spotless hour"
     with scenarios {
   with_example(() => {
-    write_particle_standard(1)
+    write_standard(standard_of(["PM2.5", "PM10"]))
     write_hours([
       hourly("Okhla", "PM2.5", about(15, 180)),
       hourly("Okhla", "PM2.5", List.filled(8, 5), first: 16),
@@ -1048,7 +989,7 @@ test "a blank hour beside stuck ones gives no cleaner a band, index or cut than 
 
 test "one more dirty reading doesn't clear a doubt" with scenarios {
   with_example(() => {
-    write_file("rules", json.encode(standard_of(["PM10", "O3"])))
+    write_standard(standard_of(["PM10", "O3"]))
     var sheet: List<Text> = [
       hourly("Whole", "PM10", about(24, 99)),
       hourly("Whole", "O3", about(24, 99)),
@@ -1078,7 +1019,7 @@ test "the day before's average doesn't clear a patchy day, but may a whole one" 
     rules.pollutants[0].min_hours_per_average = 18
     rules.pollutants[1].average_hours = 48
     rules.pollutants[1].min_hours_per_average = 32
-    write_file("rules", json.encode(rules))
+    write_standard(rules)
     write_hours([
       hourly("Gappy", "PM2.5", about(24, 10)),
       hourly("Gappy", "PM2.5", about(16, 88), first: 32),
@@ -1096,7 +1037,7 @@ test "a stuck afternoon or evening isn't diluted by the rest of the day" with sc
   with_example(() => {
     var rules = standard_of(["PM10", "O3"])
     rules.pollutants[1].stuck_hours = 5
-    write_file("rules", json.encode(rules))
+    write_standard(rules)
     write_hours([
       hourly("Afternoon", "PM10", about(24, 20)),
       hourly("Afternoon", "O3", about(6, 10) + List.filled(12, 180) + about(6, 10)),
@@ -1124,7 +1065,7 @@ test "a stuck afternoon or evening isn't diluted by the rest of the day" with sc
 
 test "a band comes with a warning if a doubt lies in a worse one" with scenarios {
   with_example(() => {
-    write_particle_standard(1)
+    write_standard(standard_of(["PM2.5", "PM10"]))
     write_hours([
       hourly("Joined", "PM2.5", about(17, 70) + List.filled(3, 999)),
       hourly("Joined", "PM2.5", List.filled(3, 999), first: 21),
@@ -1166,7 +1107,7 @@ test "a band comes with a warning if a doubt lies in a worse one" with scenarios
 
 test "the warning of a worse band follows any hot spots and a higher index" with scenarios {
   with_example(() => {
-    write_particle_standard(1)
+    write_standard(standard_of(["PM2.5", "PM10"]))
     write_hours([
       hourly("Market", "PM2.5", about(15, 78)),
       hourly("Market", "PM2.5", about(15, 60), first: 24),
@@ -1197,7 +1138,7 @@ test "the warning of a worse band follows any hot spots and a higher index" with
 
 test "a long tally writes all its counts without separators" with scenarios {
   with_example(() => {
-    write_file("rules", json.encode(standard_of(["PM10"])))
+    write_standard(standard_of(["PM10"]))
     write_hours([hourly("Okhla", "PM10", about(24, 20))])
     expect run_command("rules hours --tally-only --from 2024-01-01 --to 2026-11-01")
       == tallied("2024-01-01 to 2026-11-01 (1036 days)", 1, 0, 1035)

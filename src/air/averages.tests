@@ -1,7 +1,4 @@
-import ./samples { delhi, series_from }
-
-// It's averaged over 8 hours, of which 6 have to be valid.
-fn ozone() -> Pollutant { delhi().pollutants[5] }
+import ./samples { ozone, series_from }
 
 test "an average rolls forward an hour at a time" {
   series = series_from(0, [10, 20, 30, 40, 50, 60, 70, 80, 90])

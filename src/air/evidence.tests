@@ -1,7 +1,4 @@
-import ./samples { date, delhi, hours_of, series_from }
-
-fn pm25() -> Pollutant { delhi().pollutants[0] }
-fn ozone() -> Pollutant { delhi().pollutants[5] }
+import ./samples { date, hours_of, ozone, pm25, series_from }
 
 // The evidence for a day, from values that start `hours_before` its midnight.
 fn evidence(pollutant: Pollutant, values: [Concentration?], hours_before: Int = 0) -> Evidence {

@@ -1,13 +1,13 @@
-import ./placements { Placements }
-import ./samples { date, hours_of, monitor_with }
+import ./samples { hours_of, monitor_with, placed }
 
 test "each neighborhood gets the hours of every stay there, and nobody gets the rest" {
-  var places = Placements()
-  places.add("Van", "Saket", date("2026-10-01"))
-  places.add("Van", "Okhla", date("2026-11-01"))
-  places.add("Van", "Rohini", date("2026-11-02"))
-  places.add("Van", none, date("2026-11-03"))
-  places.add("Van", "Okhla", date("2026-11-04"))
+  places = placed([
+    ("Van", "Saket", "2026-10-01"),
+    ("Van", "Okhla", "2026-11-01"),
+    ("Van", "Rohini", "2026-11-02"),
+    ("Van", none, "2026-11-03"),
+    ("Van", "Okhla", "2026-11-04"),
+  ])
 
   (gap, first, second) = (hours_of(24, none), hours_of(24, 1), hours_of(24, 2))
   (third, fourth) = (hours_of(24, 3), hours_of(24, 4))

@@ -1,13 +1,6 @@
 import ./evidence { first_hour }
-import ./samples { date, delhi }
+import ./samples { about, date, delhi, hourly, logbook_of, placed, standard_of }
 import ./series { Status }
-import ./standard { Millionths }
-
-fn placed(rows: [(Name, Name?, Str)]) -> Placements {
-  var places = Placements()
-  for (name, place, from) in rows { places.add(name, place, date(from)) }
-  places
-}
 
 fn pm25_at(area: Neighborhood, day: Str, hour_of_day: Int) -> Status? {
   area.pooled.series[0].hours.get(first_hour(date(day)) + hour_of_day)
@@ -53,27 +46,13 @@ test "moving a stuck monitor doesn't end its run" {
   expect areas.map(area => pm25_at(area, "2026-11-02", 0)) == [none, :stuck(45)]
 }
 
-// Adds a whole day that averages `level`, and varies enough not to be stuck.
-fn add_day(edit book: Logbook, name: Name, pollutant: Str, day: Str, level: Int) {
-  for hour in 0..24 {
-    value = Millionths(if hour % 2 == 0 { level - 1 } else { level + 1 })
-    book.add_reading(name, pollutant, date(day), hour, :measured(value))
-  }
-}
-
-fn one_pollutant_is_enough() -> Logbook {
-  Logbook(Standard { ..delhi(), min_pollutants: 1, needs_one_of: [] })
-}
-
 test "a monitor that's over is a hot spot unless its neighborhood is too, and a day counts once" {
-  var book = one_pollutant_is_enough()
   days: List<Str> = ["2026-11-01", "2026-11-02", "2026-11-03"]
-  for i, day in days {
-    add_day(edit book, "Park", "PM2.5", day, 10)
-    add_day(edit book, "Market", "PM2.5", day, [70, 200, 60][i])
-    add_day(edit book, "Depot", "PM2.5", day, [61, 200, 60][i])
-  }
-
+  book = logbook_of(standard_of(["PM2.5"]), [
+    hourly("Park", "PM2.5", about(72, 10)),
+    hourly("Market", "PM2.5", about(24, 70) + about(24, 200) + about(24, 60)),
+    hourly("Depot", "PM2.5", about(24, 61) + about(24, 200) + about(24, 60)),
+  ])
   places = placed([
     ("Park", "Okhla", "2026-10-01"),
     ("Market", "Okhla", "2026-10-01"),
@@ -86,9 +65,12 @@ test "a monitor that's over is a hot spot unless its neighborhood is too, and a 
 }
 
 test "a dirty evening counts against a monitor only if it stays where it was" {
-  var book = one_pollutant_is_enough()
-  for name in ["Van", "Market"] { add_day(edit book, Name(name), "O3", "2026-11-01", 150) }
-  for name in ["Park", "School"] { add_day(edit book, Name(name), "O3", "2026-11-01", 2) }
+  book = logbook_of(standard_of(["O3"]), [
+    hourly("Van", "O3", about(24, 150)),
+    hourly("Market", "O3", about(24, 150)),
+    hourly("Park", "O3", about(24, 2)),
+    hourly("School", "O3", about(24, 2)),
+  ])
   places = placed([
     ("Market", "Okhla", "2026-10-01"),
     ("Park", "Okhla", "2026-10-01"),

@@ -1,9 +1,6 @@
 import csv
-import ./logbook { Logbook }
-import ./placements { Placements }
-import ./samples { date, delhi, hours_of, monitor_with }
+import ./samples { about, date, delhi, hourly, hours_of, logbook_of, monitor_with, placed }
 import ./scale { Concentration }
-import ./standard
 
 fn days(first: Str, last: Str) -> Period { Period { first: date(first), last: date(last) } }
 
@@ -54,17 +51,18 @@ test "days with no readings have rows, even a leap day or one at an end of the c
 }
 
 test "a neighborhood's note names each hot spot, before the reason that there's no band" {
-  var book = Logbook(delhi()), places = Placements()
-  day = date("2026-11-01")
-  for (name, level) in [("Market", 80), ("Park", 10), ("Depot", 70)] {
-    places.add(name, "Saket", day)
-    for hour in 0..24 {
-      book.add_reading(name, "PM2.5", day, hour, :measured(standard.Millionths(level + hour % 2)))
-    }
-  }
-
+  book = logbook_of(delhi(), [
+    hourly("Market", "PM2.5", about(24, 80)),
+    hourly("Park", "PM2.5", about(24, 10)),
+    hourly("Depot", "PM2.5", about(24, 70)),
+  ])
+  places = placed([
+    ("Market", "Saket", "2026-11-01"),
+    ("Park", "Saket", "2026-11-01"),
+    ("Depot", "Saket", "2026-11-01"),
+  ])
   saket = neighborhood.gather(book, places)[0]
-  [row] = of_neighborhood(saket, Period { first: day, last: day }) else panic("it's one day")
+  [row] = of_neighborhood(saket, days("2026-11-01", "2026-11-01")) else panic("it's one day")
   expect row.name == "Saket" and row.standing == :unknown and row.pollutant is none
   expect row.note
     == [

@@ -1,17 +1,37 @@
 // Values that the tests of several modules share.
 import time
 import ./evidence { Evidence, HourCounts }
+import ./logbook { Logbook }
 import ./monitor { Monitor }
-import ./scale { Concentration }
+import ./placements { Placements }
+import ./scale { Concentration, Name }
 import ./screening { Hour }
 import ./series { Series, Status }
-import ./standard { Standard }
+import ./sheets
+import ./standard { Pollutant, PollutantCount, Standard }
 
 pub const standard_json: [u8] = embed "../../example/standard.json"
 
 pub fn delhi() -> Standard {
   Standard.parse(standard_json) catch e { panic("the example is a valid standard: {e}") }
 }
+
+// The example's standard with just these pollutants. By default, any one is enough for a band.
+pub fn standard_of(
+  names: [Str],
+  min_pollutants: PollutantCount = 1,
+  needs_one_of: [Name] = [],
+) -> Standard {
+  whole = delhi()
+  pollutants = whole.pollutants.filter(pollutant => names.has(pollutant.name))
+  Standard { ..whole, pollutants, min_pollutants, needs_one_of }
+}
+
+// It's averaged over the day's 24 hours, of which 16 have to be valid.
+pub fn pm25() -> Pollutant { delhi().pollutants[0] }
+
+// It's averaged over 8 hours, of which 6 have to be valid, and the day's highest average counts.
+pub fn ozone() -> Pollutant { delhi().pollutants[5] }
 
 // A series with these values from the hour `first` on, in which none is a missing hour.
 pub fn series_from(first: Hour, values: [Concentration?]) -> Series {
@@ -45,4 +65,37 @@ pub fn monitor_with(values: [List<Concentration?>]) -> Monitor {
   var all = values.map(hours => series_from(start, hours))
   all.grow_to(6, Series { hours: Map() })
   Monitor { name: "Okhla", rules: delhi(), series: all }
+}
+
+// Readings that average `level`, and vary enough not to be stuck.
+pub fn about(count: Size, level: Int) -> List<Int> {
+  var values = List<Int>()
+  for _ in 0..count / 2 { values.extend([level - 1, level + 1]) }
+  values.grow_to(count, level)
+  values
+}
+
+// Rows of readings for one hour after another, counted from the start of 2026-11-01.
+pub fn hourly<T: Shown>(monitor: Str, pollutant: Str, values: [T], first: Int = 0) -> Text {
+  var rows = ""
+  for i, value in values {
+    (day, hour) = ((first + i) / 24 + 1, (first + i) % 24)
+    rows += "{monitor},2026-11-{day.zero_pad(2)} {hour.zero_pad(2)}:00,{pollutant},{value}\n"
+  }
+
+  rows
+}
+
+// A sheet of readings, from rows that `hourly` gave.
+pub fn sheet_of(rows: [Text]) -> Text { "monitor,time,pollutant,value\n{rows.join("")}" }
+
+pub fn logbook_of(rules: Standard, rows: [Text]) -> Logbook {
+  sheets.with_readings(Logbook(rules), sheet_of(rows))
+}
+
+// Each row has a monitor, its neighborhood and the date from which it stands there.
+pub fn placed(rows: [(Name, Name?, Str)]) -> Placements {
+  var places = Placements()
+  for (name, place, from) in rows { places.add(name, place, date(from)) }
+  places
 }

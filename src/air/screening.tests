@@ -1,13 +1,8 @@
-import ./samples { delhi }
+import ./samples { pm25 }
 
 // Screens the readings, and spells each outcome as a letter: trusted, stuck or impossible.
 fn outcomes(readings: [(Hour, Millionths)]) -> Text {
-  pollutant = Pollutant {
-    ..delhi().pollutants[0],
-    min_possible: 1,
-    max_possible: 999,
-    stuck_hours: 3,
-  }
+  pollutant = Pollutant { ..pm25(), min_possible: 1, max_possible: 999, stuck_hours: 3 }
 
   hours = screen(pollutant, Map.of(readings, ((hour, value)) => (hour, Reading.measured(value))))
   readings
@@ -24,7 +19,7 @@ test "both ends of the possible range are possible" {
 }
 
 test "a number that's off the scale is impossible" {
-  expect screen(delhi().pollutants[0], Map.of_pairs([(0, Reading.off_scale)]))[0] == :impossible
+  expect screen(pm25(), Map.of_pairs([(0, Reading.off_scale)]))[0] == :impossible
 }
 
 test "a whole run is stuck once it's long enough" {

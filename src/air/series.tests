@@ -1,9 +1,9 @@
-import ./samples { delhi }
+import ./samples { pm25 }
 
 fn pm25_series(values: [Millionths], calibrations: [Calibration]) -> Series {
   var readings = Map<Hour, Reading>()
   for hour, value in values { readings[hour] = :measured(value) }
-  Series(delhi().pollutants[0], readings, calibrations)
+  Series(pm25(), readings, calibrations)
 }
 
 test "each hour takes the latest factor that has started, or else none" {

@@ -1,6 +1,6 @@
 import ./logbook { Logbook }
 import ./placements { Placements }
-import ./samples { date, delhi, hours_of, monitor_with }
+import ./samples { date, delhi, hours_of, monitor_with, pm25, standard_of }
 import ./standard { Pollutant, PollutantCount }
 
 fn lines_for(station: Monitor) -> List<Text> {
@@ -142,7 +142,7 @@ test "a monitor's figures are never printed under another's name" {
 // A pollutant that's judged on the last hour of each day alone.
 fn spot_check(name: Str) -> Pollutant {
   Pollutant {
-    ..delhi().pollutants[0],
+    ..pm25(),
     name,
     average_hours: 1,
     min_hours_per_average: 1,
@@ -153,13 +153,7 @@ fn spot_check(name: Str) -> Pollutant {
 
 test "each count in a tally is plain digits, however large" {
   (hot, over, silent) = (each(1, 2, 1000), each(0, 999, 1000), each(0, 1, 12_000))
-  rules = Standard {
-    ..delhi(),
-    pollutants: [spot_check("PM2.5")],
-    min_pollutants: 1,
-    needs_one_of: [],
-  }
-
+  rules = Standard { ..standard_of(["PM2.5"]), pollutants: [spot_check("PM2.5")] }
   var book = Logbook(rules), places = Placements()
   first = date("2026-11-01")
   last = first.plus_days(hot + over + silent - 1) else panic("it's in the calendar")
