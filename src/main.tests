@@ -171,40 +171,45 @@ fn is_valid_standard(source: [u8]) -> Bool {
   true
 }
 
-test "the readings of a pollutant that the standard has renamed are refused" with scenarios {
-  with_example(() => {
-    write_file("rules", standard_json.replace(`"CO"`, `"C "`))
-    expect run_command("rules hours")
-      == refused(1, "hours: line 5: CO: the standard has no pollutant of this name")
-  })
+// Changes one byte of a file, or cuts the file short there, and checks what the command makes of
+// it.
+fn run_damaged(file: InputFile, position: Int, new_byte: u8?) -> CommandResult {
+  var contents = read_file_bytes(file.path) else panic("the example has this file")
+  index = position % contents.size
+  if new_byte is some(byte) { contents[index] = byte } else { contents.truncate(index) }
+  write_file(file.path, contents)
+
+  outcome = run_command("rules hours --calibration factors --from 2026-11-01 --to 2026-11-03")
+  if outcome.exit_code == 0 {
+    expect outcome.stdout.contains("2026-11-01 to 2026-11-03 (3 days)")
+  } else {
+    // A standard that's still valid can only have renamed a pollutant, so its readings are refused.
+    expect outcome.exit_code == 1 and outcome.stdout == ""
+    if file == :standard and is_valid_standard(contents) {
+      expect outcome.stderr.starts_with("airbands: hours: ")
+      expect outcome.stderr.ends_with("the standard has no pollutant of this name\n")
+    } else {
+      expect outcome.stderr.contains(file.path)
+    }
+  }
+
+  outcome
 }
 
-// Changes one byte of a file, or cuts the file short there.
 test "a damaged file is refused, or else every day is still counted" (
   file: InputFile,
   position: u16,
   new_byte: u8?,
 ) with scenarios {
-  with_example(() => {
-    var contents = read_file_bytes(file.path) else panic("the example has this file")
-    index = Int(position) % contents.size
-    if new_byte is some(byte) { contents[index] = byte } else { contents.truncate(index) }
-    write_file(file.path, contents)
+  with_example(() => { _ = run_damaged(file, position, new_byte) })
+}
 
-    outcome = run_command("rules hours --calibration factors --from 2026-11-01 --to 2026-11-03")
-    if outcome.exit_code == 0 {
-      expect outcome.stdout.contains("2026-11-01 to 2026-11-03 (3 days)")
-    } else {
-      // A standard that's still valid can only have renamed a pollutant, so its readings are
-      // refused.
-      expect outcome.exit_code == 1 and outcome.stdout == ""
-      if file == :standard and is_valid_standard(contents) {
-        expect outcome.stderr.starts_with("airbands: hours: ")
-        expect outcome.stderr.ends_with("the standard has no pollutant of this name\n")
-      } else {
-        expect outcome.stderr.contains(file.path)
-      }
-    }
+// Generated damage seldom lands on a pollutant's name.
+test "the readings of a pollutant that the standard has renamed are refused" with scenarios {
+  with_example(() => {
+    quote = standard_json.find_bytes(`"CO"`) else panic("the example has CO")
+    expect run_damaged(:standard, quote + 2, ' ')
+      == refused(1, "hours: line 5: CO: the standard has no pollutant of this name")
   })
 }
 
