@@ -1,12 +1,10 @@
 import csv
-import ./samples { about, date, delhi, hourly, hours_of, logbook_of, monitor_with, placed }
+import ./samples { about, date, delhi, hourly, hours_of, logbook_of, monitor_with, placed, row_of }
 import ./scale { Concentration }
 
 fn days(first: Str, last: Str) -> Period { Period { first: date(first), last: date(last) } }
 
-fn first_day(hours: [List<Concentration?>]) -> Row {
-  of_monitor(monitor_with(hours), days("2026-11-01", "2026-11-01"))[0]
-}
+fn first_day(hours: [List<Concentration?>]) -> Row { row_of(monitor_with(hours)) }
 
 test "a day with a band gives it, with its index and the pollutant that sets it" {
   expect first_day([hours_of(24, 3), hours_of(24, 260), hours_of(24, 4)]) == Row {

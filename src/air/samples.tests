@@ -4,11 +4,13 @@ import ./evidence { Evidence, HourCounts }
 import ./logbook { Logbook }
 import ./monitor { Monitor }
 import ./placements { Placements }
+import ./rows { Row }
 import ./scale { Concentration, Name }
 import ./screening { Hour }
 import ./series { Series, Status }
 import ./sheets
 import ./standard { Pollutant, PollutantCount, Standard }
+import ./tally { Period }
 
 pub const standard_json: [u8] = embed "../../example/standard.json"
 
@@ -67,6 +69,12 @@ pub fn monitor_with(values: [List<Concentration?>]) -> Monitor {
   Monitor { name: "Okhla", rules: delhi(), series: all }
 }
 
+// The monitor's row for 2026-11-01.
+pub fn row_of(station: Monitor) -> Row {
+  day = date("2026-11-01")
+  rows.of_monitor(station, Period { first: day, last: day })[0]
+}
+
 // Readings that average `level`, and vary enough not to be stuck.
 pub fn about(count: Size, level: Int) -> List<Int> {
   var values = List<Int>()
@@ -77,25 +85,25 @@ pub fn about(count: Size, level: Int) -> List<Int> {
 
 // Rows of readings for one hour after another, counted from the start of 2026-11-01.
 pub fn hourly<T: Shown>(monitor: Str, pollutant: Str, values: [T], first: Int = 0) -> Text {
-  var rows = ""
+  var text = ""
   for i, value in values {
     (day, hour) = ((first + i) / 24 + 1, (first + i) % 24)
-    rows += "{monitor},2026-11-{day.zero_pad(2)} {hour.zero_pad(2)}:00,{pollutant},{value}\n"
+    text += "{monitor},2026-11-{day.zero_pad(2)} {hour.zero_pad(2)}:00,{pollutant},{value}\n"
   }
 
-  rows
+  text
 }
 
 // A sheet of readings, from rows that `hourly` gave.
-pub fn sheet_of(rows: [Text]) -> Text { "monitor,time,pollutant,value\n{rows.join("")}" }
+pub fn sheet_of(readings: [Text]) -> Text { "monitor,time,pollutant,value\n{readings.join("")}" }
 
-pub fn logbook_of(rules: Standard, rows: [Text]) -> Logbook {
-  sheets.with_readings(Logbook(rules), sheet_of(rows))
+pub fn logbook_of(rules: Standard, readings: [Text]) -> Logbook {
+  sheets.with_readings(Logbook(rules), sheet_of(readings))
 }
 
-// Each row has a monitor, its neighborhood and the date from which it stands there.
-pub fn placed(rows: [(Name, Name?, Str)]) -> Placements {
+// Each move has a monitor, its neighborhood and the date from which it stands there.
+pub fn placed(moves: [(Name, Name?, Str)]) -> Placements {
   var places = Placements()
-  for (name, place, from) in rows { places.add(name, place, date(from)) }
+  for (name, place, from) in moves { places.add(name, place, date(from)) }
   places
 }

@@ -1,7 +1,14 @@
 // Hours that are stuck or too few to count raise a doubt. One that's over the limit withholds a
 // band within it, and any other that lies in a worse band brings a warning.
+import random
 import server/scenarios { run_command }
-import ../air/samples { about, hourly, standard_of }
+import ../air/evidence { first_hour }
+import ../air/monitor { Monitor }
+import ../air/samples { about, date, hourly, row_of, standard_of }
+import ../air/scale { Concentration, Thousandths }
+import ../air/series { Status }
+import ../air/standard { HoursOfDay }
+import ./faulty_days { faulty_monitor, says }
 import ./scenes {
   printed, tabled, with_example, write_factors, write_hours, write_places, write_standard,
 }
@@ -253,4 +260,115 @@ test "the warning of a worse band follows any hot spots and a higher index" with
           This is the cleanest band.
         """)
   })
+}
+
+// The hours of 2026-11-01, where none is a missing one.
+fn pm25_hours(station: Monitor) -> List<Status?> {
+  List.filled_by(24, hour => station.series[0].hours.get(first_hour(date("2026-11-01")) + hour))
+}
+
+// The mean of PM2.5's hours that day, in thousandths, without or with the stuck ones.
+fn pm25_mean(station: Monitor, with_stuck: Bool) -> Int {
+  values = pm25_hours(station).filter_map(each => match each {
+    some(:valid(value)) => some(value.units)
+    some(:stuck(value)) if with_stuck => some(value.units)
+    else => none
+  })
+
+  if values.is_empty() { 0 } else { values.sum().ceil_div(values.size) }
+}
+
+fn with_stuck_hours_valid(take station: Monitor) -> Monitor {
+  for edit series in station.series {
+    for _, edit status in series.hours {
+      if status is :stuck(value) { status = :valid(value) }
+    }
+  }
+
+  station
+}
+
+// Each drawn rule has averages that between them cover the day, so none has a reason to pass it.
+test "no day is within the limit while its valid hours average over it" {
+  var rng = random.new(5), in_doubt = 0
+  for _ in 0..4000 {
+    var station = faulty_monitor(edit rng)
+    values = pm25_hours(station)
+      .filter_map(each => if each is some(:valid(value)) { value.units } else { none })
+    if values.sum() <= 2 * values.size { continue }
+
+    // The limit is put just under their mean, where it's easiest to miss.
+    limit = (values.sum() - 1) / values.size
+    station.rules.pollutants[0].breakpoints =
+      List.filled_by(6, band => Concentration(Thousandths.units(limit * (band + 1) / 2)))
+    day = station.bulletin(date("2026-11-01"))
+    expect day.standing != :within
+    if day.standing == :unknown and day.evidence[0].average is not none { in_doubt += 1 }
+  }
+
+  expect in_doubt >= 10
+}
+
+test "a reading over the limit, in any gap, never brings a day in doubt within the limit" {
+  var rng = random.new(6), newly_counted = 0
+  day = date("2026-11-01")
+  for _ in 0..4000 {
+    // The day is one hour short of being counted, since that's when a reading changes most.
+    var station = faulty_monitor(edit rng)
+    valid = pm25_hours(station).count(each => each is some(:valid(_)))
+    station.rules.pollutants[0].min_hours_per_day = HoursOfDay.of(valid + 1) else continue
+    before = station.bulletin(day)
+    if before.verdict is not :withheld(:may_be_over(_)) { continue }
+
+    for hour, status in pm25_hours(station) {
+      if status is not none { continue }
+      var dirtier = copy station
+      dirtier.series[0].hours[first_hour(day) + hour] = :valid(60.001)
+      after = dirtier.bulletin(day)
+      expect after.standing != :within
+      if before.evidence[0].average is none and after.evidence[0].average is not none {
+        newly_counted += 1
+      }
+    }
+  }
+
+  expect newly_counted >= 20
+}
+
+test "no day is within the limit if it would be over with its stuck hours valid" {
+  var rng = random.new(7), withheld = 0
+  day = date("2026-11-01")
+  for _ in 0..4000 {
+    station = faulty_monitor(edit rng)
+    if with_stuck_hours_valid(station).bulletin(day).standing != :over { continue }
+
+    frozen = station.bulletin(day)
+    expect frozen.standing != :within
+    if frozen.standing == :unknown { withheld += 1 }
+  }
+
+  expect withheld >= 20
+}
+
+test "a band is published with a warning, or else no hours that it left out point to a worse one" {
+  var rng = random.new(8), warned_within = 0, warned_over = 0
+  day = date("2026-11-01")
+  for _ in 0..4000 {
+    station = faulty_monitor(edit rng)
+    frozen = station.bulletin(day)
+    :published(headline) = frozen.verdict else continue
+    top = station.rules.pollutants[0].breakpoints[headline.band].units
+    trusted = with_stuck_hours_valid(station).bulletin(day).evidence[0].highest_known().units
+    highest =
+      max(trusted, max(pm25_mean(station, with_stuck: false), pm25_mean(station, with_stuck: true)))
+    if highest <= top {
+      expect not row_of(station).note.contains("worse band")
+      continue
+    }
+
+    expect says(station, "PM2.5 may be in a worse band")
+    if frozen.standing == :within { warned_within += 1 } else { warned_over += 1 }
+  }
+
+  expect warned_within >= 20 and warned_over >= 20
 }
