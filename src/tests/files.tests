@@ -1,10 +1,34 @@
-// Several files make one report, and a mistake in any of them stops it.
+// Files are read as they're exported, several make one report, and a mistake in any stops it.
 import server/scenarios { CommandResult, read_file_bytes, run_command, write_file }
-import ../air/samples { hourly, standard_json }
+import ../air/samples { about, hourly, standard_json, standard_of }
 import ../air/standard { Standard }
 import ./scenes {
-  calibration_csv, example_report, readings_csv, refused, tallied, with_example, write_hours,
-  write_places,
+  calibration_csv, example_report, printed, readings_csv, refused, tallied, with_example,
+  write_factors, write_hours, write_places, write_standard,
+}
+
+test "a spreadsheet's export is read, with its wild and its missing values" with scenarios {
+  with_example(() => {
+    var rules = standard_of(["PM2.5"])
+    rules.pollutants[0].min_possible = 1
+    write_standard(rules)
+
+    others: List<Text> = ["0.5", "inf", "3.4e38", "2000.000001", "NA", "-", "null", ""]
+    var sheet = "\u{feff}Value,Flag, Pollutant ,Time,flag,Monitor\r\n,,,,,\r\n"
+    for hour, value in about(16, 45).map(level => "{level}") + others {
+      sheet += "{value},a, PM2.5 ,2026-11-01T{hour.zero_pad(2)}:00:00,b, Okhla\r\n"
+    }
+
+    write_file("hours", sheet)
+    expect run_command("rules hours") == printed("""
+      Okhla, 2026-11-01: Satisfactory (index 75), set by PM2.5, within the limit
+        To reach Good:
+          cut PM2.5 by 15 µg/m³ (34%), to 30
+        PM2.5 (16 valid hours, 4 impossible, 4 missing): 45 µg/m³, index 75
+
+      Okhla, 2026-11-01 to 2026-11-01 (1 day): 1 within the limit of Satisfactory, 0 over it, 0 unknown
+      """)
+  })
 }
 
 // Deals the rows of a CSV file out to `path`0, `path`1 and so on, each with the header.
@@ -33,12 +57,47 @@ test "every calibration file counts, and not just the last" with scenarios {
   })
 }
 
+test "files may overlap, and a later one may have the earlier hours or factors" with scenarios {
+  with_example(() => {
+    write_standard(standard_of(["PM2.5"]))
+    write_hours([hourly("Okhla", "PM2.5", about(4, 80) + about(24, 340), first: 20)])
+    write_hours([hourly("Okhla", "PM2.5", about(24, 80) + about(6, 340))], "more")
+    write_factors(["Okhla,PM2.5,2026-11-02,1.5"], "first")
+    write_file(
+      "second",
+      "Factor,Note,From,note,Pollutant,Monitor\r\n,,,,,\r\n0.5,a,2026-10-01,b,PM2.5, Okhla\r\n",
+    )
+    expect run_command("rules hours more --calibration first --calibration second") == printed("""
+      Okhla, 2026-11-01: Satisfactory (index 67), set by PM2.5, within the limit
+        To reach Good:
+          cut PM2.5 by 10 µg/m³ (25%), to 30
+        PM2.5 (24 valid hours): 40 µg/m³, index 67
+
+      Okhla, 2026-11-02: Severe (index 600), set by PM2.5, over the limit
+        To reach Very Poor:
+          cut PM2.5 by 260 µg/m³ (51%), to 250
+        PM2.5 (24 valid hours): 510 µg/m³, index 600
+
+      Okhla, 2026-11-01 to 2026-11-02 (2 days): 1 within the limit of Satisfactory, 1 over it, 0 unknown
+      """)
+  })
+}
+
 test "files that contradict each other are refused" with scenarios {
   with_example(() => {
     write_hours([hourly("Okhla", "PM2.5", [400], first: 33)], "first")
     write_hours([hourly("Okhla", "PM2.5", [40], first: 33)], "second")
     expect run_command("rules first second")
       == refused(1, "second: line 2: PM2.5: this hour already has a different reading")
+  })
+}
+
+test "two factors for one date are refused, even across files" with scenarios {
+  with_example(() => {
+    write_factors(["Okhla,PM2.5,2026-11-02,1.5"], "first")
+    write_factors([",,,", "Okhla,PM2.5,2026-11-02,1.4"], "second")
+    expect run_command("rules hours --calibration first --calibration second")
+      == refused(1, "second: line 3: PM2.5: this date already has a different factor")
   })
 }
 
@@ -86,6 +145,14 @@ test "a mistake in a file exits with 1, and nothing is published" with scenarios
 
     write_file("rules", standard_json.replace(`"limit": "Satisfactory"`, `"limit": "Fine"`))
     expect run_command("rules hours") == refused(1, "rules: limit isn't the name of a band")
+  })
+}
+
+test "a misspelled rule in the standard is refused, and isn't ignored" with scenarios {
+  with_example(() => {
+    write_file("rules", standard_json.replace("needs_one_of", "need_one_of"))
+    expect run_command("rules hours")
+      == refused(1, "rules: line 12: need_one_of isn't allowed here. Did you mean needs_one_of?")
   })
 }
 

@@ -10,6 +10,29 @@ import ../air/wording
 import ./faulty_days { faulty_monitor, says }
 import ./scenes { printed, with_example, write_hours, write_standard }
 
+test "a band needs enough hours of a required pollutant, in the day and in its average"
+    with scenarios {
+  with_example(() => {
+    var rules = standard_of(["PM2.5", "PM10", "NO2"], needs_one_of: ["PM2.5", "PM10"])
+    rules.pollutants[0].min_hours_per_average = 22
+    write_standard(rules)
+    write_hours([
+      hourly("Okhla", "PM2.5", about(20, 20)),
+      hourly("Okhla", "PM10", about(15, 40)),
+      hourly("Okhla", "NO2", about(24, 20)),
+    ])
+    expect run_command("rules hours") == printed("""
+      Okhla, 2026-11-01: unknown, the evidence is too thin to publish a band
+        A band needs enough valid hours of PM2.5 or PM10.
+        PM2.5 (20 valid hours, 4 missing): not counted, needs 22 in a period of 24
+        PM10 (15 valid hours, 9 missing): not counted, needs 16 in the day
+        NO2 (24 valid hours): 20 µg/m³, index 25
+
+      Okhla, 2026-11-01 to 2026-11-01 (1 day): 0 within the limit of Satisfactory, 0 over it, 1 unknown
+      """)
+  })
+}
+
 test "a day is still over the limit when its worst pollutant has too few hours" with scenarios {
   with_example(() => {
     write_standard(standard_of(["PM2.5", "PM10"]))

@@ -1,5 +1,5 @@
 // A neighborhood is judged on its monitors' pooled hours, and its hot spots are named.
-import server/scenarios { run_command }
+import server/scenarios { run_command, write_file }
 import ../air/samples { about, hourly, standard_of }
 import ./scenes { printed, with_example, write_factors, write_hours, write_places, write_standard }
 
@@ -60,6 +60,30 @@ test "a neighborhood's hour is stuck only if no monitor's is valid" with scenari
         Monitor School: Satisfactory, within the limit
 
       Rohini, 2026-11-01 to 2026-11-01 (1 day): 1 within the limit of Satisfactory, 0 over it, 0 unknown
+      """)
+  })
+}
+
+test "a monitor's line has no warning, even if it may be in a worse band" with scenarios {
+  with_example(() => {
+    write_standard(standard_of(["PM2.5", "PM10"]))
+    write_hours([
+      hourly("Market", "PM2.5", List.filled(24, 999)),
+      hourly("Market", "PM10", about(24, 150)),
+      hourly("Park", "PM2.5", about(24, 45)),
+      hourly("Park", "PM10", about(24, 110)),
+    ])
+    write_places(["Market,Saket,2026-10-01", "Park,Saket,2026-10-01"])
+    expect run_command("rules hours --neighborhoods places") == printed("""
+      Saket, 2026-11-01: Moderate (index 120), set by PM10, over the limit
+        To reach Satisfactory:
+          cut PM10 by 30 µg/m³ (24%), to 100
+        PM2.5 (24 valid hours): 45 µg/m³, index 75
+        PM10 (24 valid hours): 130 µg/m³, index 120
+        Monitor Market: Moderate, over the limit
+        Monitor Park: Moderate, over the limit
+
+      Saket, 2026-11-01 to 2026-11-01 (1 day): 0 within the limit of Satisfactory, 1 over it, 0 unknown
       """)
   })
 }
@@ -179,6 +203,37 @@ test "a dirty evening stays in its neighborhood when the monitor moves" with sce
         Monitor Van: Good, within the limit
 
       Rohini, 2026-11-01 to 2026-11-02 (2 days): 1 within the limit of Satisfactory, 0 over it, 1 unknown
+      """)
+  })
+}
+
+test "a monitor that comes back is judged on its earlier hours there too" with scenarios {
+  with_example(() => {
+    var rules = standard_of(["PM2.5"])
+    rules.pollutants[0].average_hours = 72
+    rules.pollutants[0].min_hours_per_average = 48
+    write_standard(rules)
+    write_hours([hourly("Van", "PM2.5", about(24, 80) + about(24, 150) + about(24, 20))])
+    write_file(
+      "places",
+      "\u{feff}From,Note,Neighborhood,note,Monitor\r\n2026-11-03,a,Okhla,b,Van\r\n,,,,\r\n"
+        + "2026-10-01,a, Okhla ,b,Van\r\n2026-11-02,a,Rohini,b,Van\r\n",
+    )
+    expect run_command("rules hours --neighborhoods places --from 2026-11-03") == printed("""
+      Okhla, 2026-11-03: Satisfactory (index 84), set by PM2.5, within the limit
+        To reach Good:
+          cut PM2.5 by 20 µg/m³ (40%), to 30
+        PM2.5 (24 valid hours): 50 µg/m³, index 84
+        Monitor Van: Satisfactory, within the limit
+
+      Okhla, 2026-11-03 to 2026-11-03 (1 day): 1 within the limit of Satisfactory, 0 over it, 0 unknown
+
+      Rohini, 2026-11-03: unknown, the evidence is too thin to publish a band
+        Enough valid hours for 0 pollutants, and a band needs 1.
+        PM2.5 (0 valid hours, 24 missing): not counted, needs 16 in the day
+        No monitors.
+
+      Rohini, 2026-11-03 to 2026-11-03 (1 day): 0 within the limit of Satisfactory, 0 over it, 1 unknown
       """)
   })
 }

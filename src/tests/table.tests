@@ -142,5 +142,10 @@ test "a refused run prints no headings" with scenarios {
     write_places([])
     expect run_command("rules empty --neighborhoods places --csv")
       == refused(1, "the files name no neighborhood")
+
+    write_hours([hourly("Okhla", "PM2.5", about(2, 80))])
+    write_places(["Okhla,South,2026-10-01"])
+    expect run_command("rules hours --csv --neighborhoods places --from 2026-11-02")
+      == refused(2, "there are no days from 2026-11-02 to 2026-11-01")
   })
 }
