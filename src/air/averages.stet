@@ -118,7 +118,7 @@ internal fn Window.mean(self, min_hours: Span = 1) -> Concentration? {
 }
 
 // The mean with zeros in all the hours that aren't valid.
-internal fn Window.lower_bound(self) -> Concentration {
+internal fn Window.mean_with_zeros(self) -> Concentration {
   claim (result.units - 1) * @span < @valid_total.units <= result.units * @span
 
   @valid_total.div(@span, :ceiling)
@@ -135,18 +135,6 @@ pub fn rolling_average(pollutant: Pollutant, series: Series, last: EndHour) -> C
   claim if result is some(mean) { (mean.units - 1) * count < total <= mean.units * count }
 
   window(series, last, pollutant.average_hours).mean(pollutant.min_hours_per_average)
-}
-
-// The least that the period's true average could be, whatever the other hours held. It's a reason
-// to distrust a cleaner figure, and is never a figure to publish a band from.
-pub fn lower_bound(pollutant: Pollutant, series: Series, last: EndHour) -> Concentration {
-  claim never panics
-  claim terminates
-
-  spec span = pollutant.average_hours
-  claim (result.units - 1) * span < total_in(series, last, span) <= result.units * span
-
-  window(series, last, pollutant.average_hours).lower_bound()
 }
 
 // However many hours are missing, an average is never cleaner than all of its valid hours.

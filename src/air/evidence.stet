@@ -14,14 +14,14 @@ pub data HourCounts { valid: Int = 0, stuck: Int = 0, impossible: Int = 0, missi
 pub data Evidence {
   hours: HourCounts,
   average: Concentration?,  // none if the day has too few valid hours
-  at_least: Concentration,  // what the valid hours prove, however few they are
+  proven: Concentration,    // the figure that the valid hours prove, however few they are
   // The band that stuck or uncounted hours point to, or the cleanest if there are none. It proves
   // nothing, so it's never one to publish.
   suspected_band: Size = 0,
 }
 
-// The highest figure that the valid hours give, by the average or by what they prove.
-pub fn Evidence.highest_known(self) -> Concentration { max(@at_least, @average else 0) }
+// The higher of the counted average and the proven figure.
+pub fn Evidence.highest_known(self) -> Concentration { max(@proven, @average else 0) }
 
 pub fn first_hour(date: time.Date) -> Hour {
   claim result == 24 * date.day_number()
@@ -182,7 +182,7 @@ fn proven_figure(pollutant: Pollutant, day: Window, period: Window) -> Concentra
   }
 
   spotless = counted_figure(pollutant, day.with_spotless_gaps(), period.with_spotless_gaps())
-  max(period.lower_bound(), spotless else 0)
+  max(period.mean_with_zeros(), spotless else 0)
 }
 
 // The two means are taken separately, so that a sensor frozen low can't dilute dirty valid hours.
@@ -256,13 +256,13 @@ pub fn Evidence.new(pollutant: Pollutant, series: Series, date: time.Date) -> Ev
   // The proven figure is all that the valid hours prove, and no more.
   claim every last in first_hour(date)..last_hour(date) + 1 {
     if stands_for(pollutant, date, last) {
-      not is_proven_above(pollutant, series, date, last, result.at_least.units)
+      not is_proven_above(pollutant, series, date, last, result.proven.units)
     }
   }
 
-  claim result.at_least == 0 or any last in first_hour(date)..last_hour(date) + 1 {
+  claim result.proven == 0 or any last in first_hour(date)..last_hour(date) + 1 {
     stands_for(pollutant, date, last)
-      and is_proven_above(pollutant, series, date, last, result.at_least.units - 1)
+      and is_proven_above(pollutant, series, date, last, result.proven.units - 1)
   }
 
   claim every band: Size {
@@ -270,12 +270,12 @@ pub fn Evidence.new(pollutant: Pollutant, series: Series, date: time.Date) -> Ev
   }
 
   day = window(series, last_hour(date), 24)
-  var average: Concentration? = none, at_least: Concentration = 0
+  var average: Concentration? = none, proven: Concentration = 0
   var doubt: Concentration = 0, is_all_counted = true
   first = first_end(pollutant, date)
   for last in first..last_hour(date) + 1 {
     invariant every level: Size {
-      (at_least.units > level)
+      (proven.units > level)
         == any done in first..last { is_proven_above(pollutant, series, date, done, level) }
     }
 
@@ -314,7 +314,7 @@ pub fn Evidence.new(pollutant: Pollutant, series: Series, date: time.Date) -> Ev
       none => is_all_counted = false
     }
 
-    at_least = max(at_least, proven_figure(pollutant, day, period))
+    proven = max(proven, proven_figure(pollutant, day, period))
     doubt = max(doubt, doubt_by_stuck_hours(pollutant, day, period))
   }
 
@@ -332,7 +332,7 @@ pub fn Evidence.new(pollutant: Pollutant, series: Series, date: time.Date) -> Ev
       missing: day.missing,
     },
     average,
-    at_least,
+    proven,
     suspected_band: band_of(pollutant.breakpoints, doubt),
   }
 }

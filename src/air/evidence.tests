@@ -29,19 +29,19 @@ test "a day with enough hours still needs a complete average" {
   expect found.hours.valid == 21 and found.average is none
 }
 
-test "too few hours still prove a lower bound" {
-  expect evidence(pm25(), hours_of(12, 400)).at_least == 200
-  expect evidence(ozone(), hours_of(10, none) + hours_of(4, 400)).at_least == 200
-  expect evidence(pm25(), []).at_least == 0
+test "too few hours still give a proven figure" {
+  expect evidence(pm25(), hours_of(12, 400)).proven == 200
+  expect evidence(ozone(), hours_of(10, none) + hours_of(4, 400)).proven == 200
+  expect evidence(pm25(), []).proven == 0
 }
 
 test "zeros in the gaps prove more only if the day and the average would then be counted" {
   day = date("1970-01-01")
   var series = series_from(0, hours_of(12, 400))
   for hour in 16..24 { series.hours[hour] = each(:impossible, :stuck(999)) }
-  expect Evidence(pm25(), series, day).at_least == 300
-  expect Evidence(Pollutant { ..pm25(), min_hours_per_day: 17 }, series, day).at_least == 200
-  expect Evidence(Pollutant { ..pm25(), min_hours_per_average: 17 }, series, day).at_least == 200
+  expect Evidence(pm25(), series, day).proven == 300
+  expect Evidence(Pollutant { ..pm25(), min_hours_per_day: 17 }, series, day).proven == 200
+  expect Evidence(Pollutant { ..pm25(), min_hours_per_average: 17 }, series, day).proven == 200
 }
 
 test "each hour of the day is accounted for" {

@@ -167,14 +167,14 @@ fn counted_figure(rule: Rule, outcomes: [Outcome]) -> Int? {
 }
 
 fn proven_figure(rule: Rule, outcomes: [Outcome]) -> Int {
-  floors = periods(rule, outcomes).map(values => values.sum().ceil_div(rule.span))
+  with_zeros = periods(rule, outcomes).map(values => values.sum().ceil_div(rule.span))
   spotless = outcomes.map(each => if each is :missing { Outcome.valid(0) } else { each })
-  max(floors.max() else 0, counted_figure(rule, spotless) else 0)
+  max(with_zeros.max() else 0, counted_figure(rule, spotless) else 0)
 }
 
-// `least` is the proven figure, and `doubts` has the figures that withhold a band within the
-// limit if they're over it, and otherwise bring a warning if they're above the band.
-data Figures { hours: HourCounts, average: Int?, least: Int, doubts: List<Int> }
+// `doubts` has the figures that withhold a band within the limit if they're over it, and otherwise
+// bring a warning if they're above the band.
+data Figures { hours: HourCounts, average: Int?, proven: Int, doubts: List<Int> }
 
 fn day_figures(rule: Rule, all: [Outcome], day: Int) -> Figures {
   // The hours before the first reading are missing too.
@@ -196,7 +196,7 @@ fn day_figures(rule: Rule, all: [Outcome], day: Int) -> Figures {
   if stuck.size > 0 { doubts.push(mean(valid + stuck)) }
   trusted = outcomes.map(each => if each is :stuck(value) { Outcome.valid(value) } else { each })
   doubts.extend([counted_figure(rule, trusted) else 0, proven_figure(rule, trusted)])
-  Figures { hours, average, least: proven_figure(rule, outcomes), doubts }
+  Figures { hours, average, proven: proven_figure(rule, outcomes), doubts }
 }
 
 fn band(rule: Rule, value: Int) -> Int { rule.breakpoints[..2].count(top => value > top * 1000) }
@@ -224,7 +224,7 @@ fn day_without_band(world: World, figures: [Figures], shortfall: Shortfall) -> D
   (hours, averages) = (figures.map(each => each.hours), figures.map(each => each.average))
   over = List.filled_by(
     3,
-    i => [figures[i].average, some(figures[i].least)]
+    i => [figures[i].average, some(figures[i].proven)]
       .filter_map(each => each)
       .filter(value => band(world.rules[i], value) > world.limit)
       .max(),
@@ -246,7 +246,8 @@ fn expected_day(world: World, outcomes: [List<Outcome>], day: Int) -> Day {
   }
 
   worst = highest(world.rules, averages)
-  (culprit, proven_band, proven_index) = highest(world.rules, figures.map(each => some(each.least)))
+  (culprit, proven_band, proven_index) =
+    highest(world.rules, figures.map(each => some(each.proven)))
   if proven_band > worst.1 {
     return day_without_band(world, figures, :worse_than_counted(culprit, proven_band))
   }
@@ -259,8 +260,8 @@ fn expected_day(world: World, outcomes: [List<Outcome>], day: Int) -> Day {
 
   var cuts = List<(Int, Int, Int, Bool)>()
   for i, rule in world.rules {
-    is_minimum = figures[i].least > (averages[i] else 0)
-    known = max(figures[i].least, averages[i] else 0)
+    is_minimum = figures[i].proven > (averages[i] else 0)
+    known = max(figures[i].proven, averages[i] else 0)
     if band(rule, known) == worst.1 and worst.1 > 0 {
       cuts.push((i, known, rule.breakpoints[worst.1 - 1] * 1000, is_minimum))
     }
@@ -289,13 +290,13 @@ fn expected_note(world: World, day: Day, hot_spots: [Text]) -> Text {
       "Enough valid hours for {count} pollutant{plural}, and a band needs {world.min_pollutants}."
     }
     some(:no_required_pollutant) => "A band needs enough valid hours of p0."
-    some(:worse_than_counted(p, least)) =>
-      "p{p} is at least band {least}, but on too few valid hours to set the band."
+    some(:worse_than_counted(p, proven)) =>
+      "p{p} is at least band {proven}, but on too few valid hours to set the band."
     some(:may_be_over(p)) =>
       "p{p} may be over the limit, on hours that are stuck or too few to count."
     none => match day.higher {
-      some((p, least)) =>
-        "p{p} puts the index at {least} or more, but on too few valid hours to set it."
+      some((p, proven)) =>
+        "p{p} puts the index at {proven} or more, but on too few valid hours to set it."
       none => ""
     }
   }
@@ -395,11 +396,11 @@ fn actual_day(day: Bulletin) -> Day {
     hours: day.evidence.map(found => found.hours),
     averages: day.evidence.map(found => found.average?.units),
     worst: if day.verdict is :published(top) { (top.pollutant, top.band, top.index) } else { none },
-    higher: day.proven_worse.map(floor => (Int(floor.pollutant), floor.index)),
+    higher: day.proven_worse.map(proven => (Int(proven.pollutant), proven.index)),
     doubted: day.may_be_worse,
     shortfall: if day.verdict is :withheld(shortfall) { shortfall } else { none },
     cuts: day.reductions.map(
-      cut => (Int(cut.pollutant), cut.from.units, cut.to.units, cut.is_lower_bound)
+      cut => (Int(cut.pollutant), cut.from.units, cut.to.units, cut.is_minimum)
     ),
     standing: day.standing,
     put_over_by: day.put_over_by,

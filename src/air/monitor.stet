@@ -76,15 +76,15 @@ pub fn Monitor.bulletin(self, date: time.Date) -> Bulletin {
   // No pollutant's valid hours prove a higher index than the bulletin gives.
   claim every i in 0..@series.size {
     if result.verdict is :published(top) {
-      verdict.rate(@rules, i, result.evidence[i].at_least).index
+      verdict.rate(@rules, i, result.evidence[i].proven).index
         <= (result.proven_worse else top).index
     }
   }
 
-  claim if result.proven_worse is some(floor) {
-    verdict.is_floor(@rules, result.evidence, floor)
+  claim if result.proven_worse is some(proven) {
+    verdict.is_worst_proven(@rules, result.evidence, proven)
       and result.verdict is :published(top)
-      and floor.index > top.index
+      and proven.index > top.index
   }
 
   claim match result.verdict {
@@ -171,8 +171,8 @@ pub fn Monitor.bulletin(self, date: time.Date) -> Bulletin {
   }
 
   standing: Standing = if worst.band <= @rules.limit_band() { :within } else { :over }
-  floor = verdict.floor_of(@rules, found)
-  proven_worse = if floor.index > worst.index { floor } else { none }
+  proven = verdict.worst_proven(@rules, found)
+  proven_worse = if proven.index > worst.index { proven } else { none }
   Bulletin {
     date,
     evidence: found,
@@ -192,7 +192,7 @@ pub proof fn cuts_reach_a_cleaner_band(station: Monitor, date: time.Date, later:
   require later.size == station.series.size
   require every i, each in later {
     if each.average is some(average) {
-      average <= max(day.evidence[i].at_least, day.evidence[i].average else 0)
+      average <= max(day.evidence[i].proven, day.evidence[i].average else 0)
         and every cut in day.reductions { cut.pollutant != i or average <= cut.from - cut.amount() }
     }
   }

@@ -17,7 +17,7 @@ test "a day in the cleanest band needs no reductions" {
 test "a day at the limit is within it, and still has a cleaner band to reach" {
   day = bulletin_for(hours_of(24, 60))
   expect day.standing == :within
-  expect day.reductions == [Reduction { pollutant: 0, from: 60, to: 30, is_lower_bound: false }]
+  expect day.reductions == [Reduction { pollutant: 0, from: 60, to: 30, is_minimum: false }]
   expect bulletin_for(hours_of(24, 60.001)).standing == :over
 }
 

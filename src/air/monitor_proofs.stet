@@ -56,9 +56,9 @@ proof fn spotless_gaps_show_nothing_new(
 ) {
   require fills_gaps(pollutant, patchy, spotless, date)
 
-  spec floor = Evidence(pollutant, patchy, date).at_least
+  spec proven = Evidence(pollutant, patchy, date).proven
   spec best = Evidence(pollutant, spotless, date)
-  claim best.at_least <= floor and (best.average else 0) <= floor
+  claim best.proven <= proven and (best.average else 0) <= proven
   claim every band: Size {
     if may_be_above(pollutant, spotless, date, band) { may_be_above(pollutant, patchy, date, band) }
   }
@@ -76,7 +76,7 @@ proof fn spotless_gaps_show_nothing_new(
 
   prove every last in first_hour(date)..last_hour(date) + 1 {
     if stands_for(pollutant, date, last) {
-      not is_proven_above(pollutant, spotless, date, last, floor.units)
+      not is_proven_above(pollutant, spotless, date, last, proven.units)
     }
   }
 }
@@ -91,9 +91,9 @@ pub proof fn gaps_never_beat_spotless_air(patchy: Monitor, spotless: Monitor, da
   spec day = patchy.bulletin(date)
   spec best = spotless.bulletin(date)
   claim if best.standing == :over { day.standing == :over }
-  claim if day.verdict is :published(top) and best.verdict is :published(least) {
-    least.band <= top.band
-      and (best.proven_worse else least).index <= (day.proven_worse else top).index
+  claim if day.verdict is :published(top) and best.verdict is :published(best_top) {
+    best_top.band <= top.band
+      and (best.proven_worse else best_top).index <= (day.proven_worse else top).index
   }
 
   // Nor does a gap clear a doubt that spotless air would have left.
@@ -109,29 +109,30 @@ pub proof fn gaps_never_beat_spotless_air(patchy: Monitor, spotless: Monitor, da
 
   spec rules = patchy.rules
   prove every i, pollutant in rules.pollutants {
-    best.evidence[i].at_least <= day.evidence[i].at_least
-      and (best.evidence[i].average else 0) <= day.evidence[i].at_least
+    best.evidence[i].proven <= day.evidence[i].proven
+      and (best.evidence[i].average else 0) <= day.evidence[i].proven
   } by {
     spotless_gaps_show_nothing_new(pollutant, patchy.series[i], spotless.series[i], date)
   }
 
   prove every i, pollutant in rules.pollutants {
-    floor = verdict.rate(rules, i, day.evidence[i].at_least)
-    proven = verdict.rate(rules, i, best.evidence[i].at_least)
-    counted = verdict.rate(rules, i, best.evidence[i].average else 0)
-    max(proven.band, counted.band) <= floor.band and max(proven.index, counted.index) <= floor.index
+    proven = verdict.rate(rules, i, day.evidence[i].proven)
+    best_proven = verdict.rate(rules, i, best.evidence[i].proven)
+    best_counted = verdict.rate(rules, i, best.evidence[i].average else 0)
+    max(best_proven.band, best_counted.band) <= proven.band
+      and max(best_proven.index, best_counted.index) <= proven.index
   } by {
     scale.dirtier_air_never_scores_lower(
       rules.bands,
       pollutant.breakpoints,
-      best.evidence[i].at_least,
-      day.evidence[i].at_least,
+      best.evidence[i].proven,
+      day.evidence[i].proven,
     )
     scale.dirtier_air_never_scores_lower(
       rules.bands,
       pollutant.breakpoints,
       best.evidence[i].average else 0,
-      day.evidence[i].at_least,
+      day.evidence[i].proven,
     )
   }
 }
@@ -214,7 +215,7 @@ proof fn trusted_hours_show_nothing_new(
     }
   }
 
-  prove found.at_least <= top
+  prove found.proven <= top
   spec own = Evidence(pollutant, frozen, date)
   prove every last in first_hour(date)..last_hour(date) + 1 {
     if stands_for(pollutant, date, last)
@@ -278,7 +279,7 @@ pub proof fn whole_days_raise_no_doubt(pollutant: Pollutant, series: Series, dat
   }
 
   spec found = Evidence(pollutant, series, date)
-  claim found.average is some(average) and found.at_least <= average
+  claim found.average is some(average) and found.proven <= average
   claim found.suspected_band == 0
 
   spec span = pollutant.average_hours

@@ -7,7 +7,7 @@ pub data Reduction {
   pollutant: Size,
   from: Concentration,
   to: Concentration,
-  is_lower_bound: Bool,  // `from` rests on too few hours, so the real cut may be larger
+  is_minimum: Bool,  // `from` rests on too few hours, so the real cut may be larger
 } where to < from
 
 pub fn Reduction.amount(self) -> Concentration { @from - @to }
@@ -29,7 +29,7 @@ pub spec fn is_clean_enough(
   require pollutant < rules.pollutants.size
 
   breakpoints = rules.pollutants[pollutant].breakpoints
-  band_of(breakpoints, evidence.at_least) <= band
+  band_of(breakpoints, evidence.proven) <= band
     and if evidence.average is some(average) { band_of(breakpoints, average) <= band }
 }
 
@@ -37,10 +37,10 @@ pub spec fn is_clean_enough(
 // only a minimum if the pollutant has no average, or its incomplete hours prove a higher figure.
 pub spec fn is_exact(rules: Standard, evidence: [Evidence], target: Size, cut: Reduction) -> Bool {
   cut.pollutant < min(evidence.size, rules.pollutants.size)
-    and cut.from == max(evidence[cut.pollutant].at_least, evidence[cut.pollutant].average else 0)
+    and cut.from == max(evidence[cut.pollutant].proven, evidence[cut.pollutant].average else 0)
     and rules.pollutants[cut.pollutant].breakpoints.get(target) == cut.to
-    and cut.is_lower_bound == match evidence[cut.pollutant].average {
-      some(average) => evidence[cut.pollutant].at_least > average
+    and cut.is_minimum == match evidence[cut.pollutant].average {
+      some(average) => evidence[cut.pollutant].proven > average
       none => true
     }
 }
@@ -74,7 +74,7 @@ pub fn to_reach(rules: Standard, evidence: [Evidence], target: Size) -> List<Red
     from = each.highest_known()
     to = rules.pollutants[pollutant].breakpoints[target]
     if from > to {
-      cuts.push(Reduction { pollutant, from, to, is_lower_bound: each.average != from })
+      cuts.push(Reduction { pollutant, from, to, is_minimum: each.average != from })
     }
   }
 

@@ -56,8 +56,8 @@ pub fn hours_of(count: Size, value: Concentration?) -> List<Concentration?> {
 // and O3. A pollutant has no hours if it's none or the list stops before it.
 pub fn whole_days(averages: [Concentration?]) -> List<Evidence> {
   List.filled_by(6, i => match averages.get(i) {
-    some(some(average)) => Evidence { hours: HourCounts { valid: 24 }, average, at_least: average }
-    else => Evidence { hours: HourCounts { missing: 24 }, average: none, at_least: 0 }
+    some(some(average)) => Evidence { hours: HourCounts { valid: 24 }, average, proven: average }
+    else => Evidence { hours: HourCounts { missing: 24 }, average: none, proven: 0 }
   })
 }
 

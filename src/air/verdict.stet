@@ -8,8 +8,7 @@ pub data Rating { pollutant: Size, band: Size, index: Int }
 pub type Shortfall =
   | too_few_pollutants(counted: Int)
   | no_required_pollutant
-  // The hours that were too few to count put this pollutant in a worse band than the rest would
-  // give.
+  // This pollutant's proven figure is in a worse band than the counted averages would give.
   | worse_than_counted(pollutant: Size, band: Size)
   // The band would be within the limit, but this pollutant's stuck or uncounted hours say
   // otherwise.
@@ -92,28 +91,28 @@ fn worst_of(rules: Standard, concentrations: [Concentration?]) -> Rating? {
   worst
 }
 
-// Whether `floor` is the highest rating that any pollutant's valid hours prove, however few.
-pub spec fn is_floor(rules: Standard, evidence: [Evidence], floor: Rating) -> Bool {
+// Whether `worst` is the highest rating of any pollutant's proven figure.
+pub spec fn is_worst_proven(rules: Standard, evidence: [Evidence], worst: Rating) -> Bool {
   require evidence.size == rules.pollutants.size
 
-  floor.pollutant < evidence.size
-    and floor == rate(rules, floor.pollutant, evidence[floor.pollutant].at_least)
+  worst.pollutant < evidence.size
+    and worst == rate(rules, worst.pollutant, evidence[worst.pollutant].proven)
     and every i in 0..evidence.size {
-      rate(rules, i, evidence[i].at_least).index <= floor.index
-        and rate(rules, i, evidence[i].at_least).band <= floor.band
+      rate(rules, i, evidence[i].proven).index <= worst.index
+        and rate(rules, i, evidence[i].proven).band <= worst.band
     }
 }
 
-// The highest rating that any pollutant's valid hours prove, however few they are.
-pub fn floor_of(rules: Standard, evidence: [Evidence]) -> Rating {
+// The highest rating of any pollutant's proven figure.
+pub fn worst_proven(rules: Standard, evidence: [Evidence]) -> Rating {
   require evidence.size == rules.pollutants.size
 
   claim never panics
   claim terminates
 
-  claim is_floor(rules, evidence, result)
+  claim is_worst_proven(rules, evidence, result)
 
-  worst_of(rules, evidence.map(each => some(each.at_least)))
+  worst_of(rules, evidence.map(each => some(each.proven)))
     else panic("there's at least one pollutant")
 }
 
@@ -122,7 +121,7 @@ pub spec fn is_worst_known(rules: Standard, evidence: [Evidence], worst: Rating)
   require evidence.size == rules.pollutants.size
 
   worst.pollutant < evidence.size and every i in 0..evidence.size {
-    known = rate(rules, i, max(evidence[i].at_least, evidence[i].average else 0))
+    known = rate(rules, i, max(evidence[i].proven, evidence[i].average else 0))
     known.index <= worst.index
       and known.band <= worst.band
       and (i != worst.pollutant or known == worst)
@@ -164,10 +163,10 @@ pub fn judge(rules: Standard, evidence: [Evidence]) -> Verdict {
       and top == rate(rules, top.pollutant, average)
   }
 
-  // No pollutant is worse, not even on the strength of hours that were too few to count.
+  // No pollutant is worse, by its counted average or by its proven figure.
   claim every i in 0..evidence.size {
     if result is :published(top) {
-      rate(rules, i, evidence[i].at_least).band <= top.band
+      rate(rules, i, evidence[i].proven).band <= top.band
         and if evidence[i].average is some(average) {
           rate(rules, i, average).index <= top.index and rate(rules, i, average).band <= top.band
         }
@@ -203,7 +202,7 @@ pub fn judge(rules: Standard, evidence: [Evidence]) -> Verdict {
 
   claim if result is :withheld(:worse_than_counted(culprit, band)) {
     culprit < evidence.size
-      and band == rate(rules, culprit, evidence[culprit].at_least).band
+      and band == rate(rules, culprit, evidence[culprit].proven).band
       and every i in 0..evidence.size {
         if evidence[i].average is some(average) { rate(rules, i, average).band < band }
       }
@@ -219,7 +218,7 @@ pub fn judge(rules: Standard, evidence: [Evidence]) -> Verdict {
   claim if result is :withheld(:may_be_over(_)) {
     has_enough_pollutants(rules, evidence)
       and worst_of(rules, evidence.map(each => each.average)) is some(top)
-      and floor_of(rules, evidence).band <= top.band <= rules.limit_band()
+      and worst_proven(rules, evidence).band <= top.band <= rules.limit_band()
   }
 
   counted = evidence.count(each => each.average is not none)
@@ -228,7 +227,7 @@ pub fn judge(rules: Standard, evidence: [Evidence]) -> Verdict {
 
   worst = worst_of(rules, evidence.map(each => each.average))
     else panic("at least one pollutant is counted")
-  proven = floor_of(rules, evidence)
+  proven = worst_proven(rules, evidence)
   if proven.band > worst.band {
     return :withheld(:worse_than_counted(proven.pollutant, proven.band))
   }

@@ -27,10 +27,10 @@ test "a band needs one of the required pollutants, if there are any" {
 
 test "a band is withheld if hours that don't count prove a worse one" {
   var day = whole_days([none, 75, 20, 10])
-  day[0].at_least = 60
+  day[0].proven = 60
   expect judge(delhi(), day) == :published(Rating { pollutant: 1, band: 1, index: 75 })
 
-  day[0].at_least = 60.001
+  day[0].proven = 60.001
   expect judge(delhi(), day) == :withheld(:worse_than_counted(0, 2))
 }
 

@@ -40,9 +40,9 @@ fn shortfall_text(rules: Standard, shortfall: Shortfall) -> Text {
   }
 }
 
-fn higher_index_text(rules: Standard, floor: Rating) -> Text {
-  culprit = rules.pollutants[floor.pollutant].name
-  "{culprit} puts the index at {floor.index} or more, but on too few valid hours to set it."
+fn higher_index_text(rules: Standard, proven: Rating) -> Text {
+  culprit = rules.pollutants[proven.pollutant].name
+  "{culprit} puts the index at {proven.index} or more, but on too few valid hours to set it."
 }
 
 fn worse_band_text(rules: Standard, pollutant: Size) -> Text {
@@ -55,7 +55,7 @@ fn hot_spot_text(name: Str) -> Text { "Hot spot: {name} is over the limit." }
 // The sentences that have to go wherever a verdict does, in a bulletin or in a row.
 fn notes(rules: Standard, day: Bulletin, hot_spots: [Text]) -> List<Text> {
   var sentences = hot_spots.map(name => hot_spot_text(name))
-  if day.proven_worse is some(floor) { sentences.push(higher_index_text(rules, floor)) }
+  if day.proven_worse is some(proven) { sentences.push(higher_index_text(rules, proven)) }
   if day.may_be_worse is some(suspect) { sentences.push(worse_band_text(rules, suspect)) }
   if day.verdict is :withheld(shortfall) { sentences.push(shortfall_text(rules, shortfall)) }
   sentences
@@ -67,7 +67,7 @@ internal fn note_text(rules: Standard, day: Bulletin, hot_spots: [Text]) -> Text
 
 fn reduction_text(rules: Standard, cut: Reduction) -> Text {
   pollutant = rules.pollutants[cut.pollutant]
-  hedge = if cut.is_lower_bound { "at least " } else { "" }
+  hedge = if cut.is_minimum { "at least " } else { "" }
   amount = "{hedge}{figure(cut.amount())} {pollutant.unit} ({cut.percent()}%)"
   "cut {pollutant.name} by {amount}, to {figure(cut.to)}"
 }
@@ -84,8 +84,8 @@ fn evidence_text(rules: Standard, position: Size, found: Evidence) -> Text {
   pollutant = rules.pollutants[position]
   finding = if found.average is some(average) {
     index = verdict.rate(rules, position, average).index
-    caveat = if found.at_least > average {
-      ", but an incomplete period averages at least {figure(found.at_least)} {pollutant.unit}"
+    caveat = if found.proven > average {
+      ", but an incomplete period averages at least {figure(found.proven)} {pollutant.unit}"
     } else {
       ""
     }

@@ -206,22 +206,23 @@ test "a published bulletin shows all that it would if its gaps were spotless" {
     lines = wording.bulletin_text(station, day).lines().map(line => Text(line))
 
     spotless = with_spotless_gaps(station).bulletin(day)
-    :published(least) = spotless.verdict else panic("a day without gaps has a band")
-    expect least.band <= headline.band
-    if least.index > headline.index {
+    :published(best) = spotless.verdict else panic("a day without gaps has a band")
+    expect best.band <= headline.band
+    if best.index > headline.index {
       higher_indexes += 1
-      expect lines[1].contains(rules.pollutants[least.pollutant].name)
-      expect lines[1].contains(" {least.index} or more")
+      expect lines[1].contains(rules.pollutants[best.pollutant].name)
+      expect lines[1].contains(" {best.index} or more")
     } else {
       expect not lines[1].contains(" or more")
     }
 
     for i, line in lines.last_items(rules.pollutants.size) {
       figure = patchy.evidence[i].average else continue
-      floor = spotless.evidence[i].average else panic("a day without gaps has every average")
-      if floor > figure {
+      spotless_figure =
+        spotless.evidence[i].average else panic("a day without gaps has every average")
+      if spotless_figure > figure {
         higher_figures += 1
-        expect line.contains("at least {floor.text().without_trailing_zeros()} ")
+        expect line.contains("at least {spotless_figure.text().without_trailing_zeros()} ")
       } else {
         expect not line.contains("at least")
       }
@@ -240,12 +241,12 @@ test "a row with a band gives an index as high as it would if its gaps were spot
     row = row_of(station)
     index = row.index else continue
 
-    :published(least) =
+    :published(best) =
       with_spotless_gaps(station).bulletin(day).verdict else panic("a day without gaps has a band")
-    if least.index > index {
+    if best.index > index {
       higher_indexes += 1
-      culprit = rules.pollutants[least.pollutant].name
-      expect row.note.starts_with("{culprit} puts the index at {least.index} or more")
+      culprit = rules.pollutants[best.pollutant].name
+      expect row.note.starts_with("{culprit} puts the index at {best.index} or more")
     } else {
       expect row.note == match station.bulletin(day).may_be_worse {
         some(i) => "{rules.pollutants[i].name} may be in a worse band, on hours that are stuck or too few to count."
@@ -269,9 +270,9 @@ test "whatever is stuck or impossible, gaps never read as cleaner than spotless 
     }
 
     :published(headline) = patchy.verdict else continue
-    :published(least) = spotless.verdict else continue
-    expect least.band <= headline.band
-    index = (spotless.proven_worse else least).index
+    :published(best) = spotless.verdict else continue
+    expect best.band <= headline.band
+    index = (spotless.proven_worse else best).index
     if index > headline.index {
       higher_indexes += 1
       expect says(station, "puts the index at {index} or more")
