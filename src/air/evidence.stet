@@ -15,9 +15,10 @@ pub data Evidence {
   hours: HourCounts,
   average: Concentration?,  // none if the day has too few valid hours
   proven: Concentration,    // the figure that the valid hours prove, however few they are
-  // The band that stuck or uncounted hours point to, or the cleanest if there are none. It proves
-  // nothing, so it's never one to publish.
-  suspected_band: Size = 0,
+  // The band of the highest doubt, or the cleanest if there's none. A doubt comes from stuck hours,
+  // or from the valid hours of a patchy day, even if the pollutant is counted. It proves nothing,
+  // so this is never a band to publish.
+  doubted_band: Size = 0,
 }
 
 // The higher of the counted average and the proven figure.
@@ -121,7 +122,7 @@ pub spec fn is_stuck_above(
 
 // Whether a doubt lies above this band: the mean of a patchy day's valid hours, the mean of a day's
 // valid and stuck hours, or a figure that stuck hours would give. Nothing is above the last band.
-pub spec fn may_be_above(
+pub spec fn has_doubt_above(
   pollutant: Pollutant,
   series: Series,
   date: time.Date,
@@ -266,7 +267,7 @@ pub fn Evidence.new(pollutant: Pollutant, series: Series, date: time.Date) -> Ev
   }
 
   claim every band: Size {
-    (result.suspected_band > band) == may_be_above(pollutant, series, date, band)
+    (result.doubted_band > band) == has_doubt_above(pollutant, series, date, band)
   }
 
   day = window(series, last_hour(date), 24)
@@ -321,7 +322,7 @@ pub fn Evidence.new(pollutant: Pollutant, series: Series, date: time.Date) -> Ev
   prove is_all_counted == not is_patchy(pollutant, series, date)
   doubt = max(doubt, doubt_by_means(day, is_all_counted))
   prove every band in 0..pollutant.breakpoints.size - 1 {
-    (doubt > pollutant.breakpoints[band]) == may_be_above(pollutant, series, date, band)
+    (doubt > pollutant.breakpoints[band]) == has_doubt_above(pollutant, series, date, band)
   }
 
   Evidence {
@@ -333,6 +334,6 @@ pub fn Evidence.new(pollutant: Pollutant, series: Series, date: time.Date) -> Ev
     },
     average,
     proven,
-    suspected_band: band_of(pollutant.breakpoints, doubt),
+    doubted_band: band_of(pollutant.breakpoints, doubt),
   }
 }

@@ -60,21 +60,21 @@ test "a doubt's mean goes by the day's own 24 hours, even those that no average 
   var series = series_from(8, hours_of(16, 50))
   for hour in 0..8 { series.hours[hour] = :stuck(200) }
   for hour in [-1, 24] { series.hours[hour] = :stuck(2000) }
-  expect Evidence(evenings, series, day).suspected_band == 1
+  expect Evidence(evenings, series, day).doubted_band == 1
 
   series.hours[8] = :valid(50.001)
-  expect Evidence(evenings, series, day).suspected_band == 2
+  expect Evidence(evenings, series, day).doubted_band == 2
 }
 
 test "a stuck hour raises a doubt as far back as an average reaches, and no further" {
   day = date("1970-01-01")
   var series = series_from(-8, hours_of(32, 0))
   for hour in [-8, 24] { series.hours[hour] = :stuck(2000) }
-  expect Evidence(ozone(), series, day).suspected_band == 0
+  expect Evidence(ozone(), series, day).doubted_band == 0
 
   series.hours[-7] = :stuck(800)
-  expect Evidence(ozone(), series, day).suspected_band == 1
+  expect Evidence(ozone(), series, day).doubted_band == 1
 
   series.hours[-7] = :stuck(800.001)
-  expect Evidence(ozone(), series, day).suspected_band == 2
+  expect Evidence(ozone(), series, day).doubted_band == 2
 }

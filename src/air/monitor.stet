@@ -2,7 +2,7 @@
 part monitor_proofs
 
 import time
-import ./evidence { Evidence, has_enough_hours, may_be_above }
+import ./evidence { Evidence, has_enough_hours, has_doubt_above }
 import ./reductions { Reduction, is_clean_enough, is_exact, lists_each_once }
 import ./scale
 import ./series { Series }
@@ -23,8 +23,8 @@ pub type Bulletin {
   // Hours that are too few to count may prove a higher index in the published band. Show this
   // wherever the verdict is shown, or the gaps would pass for cleaner than clean air.
   pub readonly proven_worse: Rating?,
-  // The first pollutant whose stuck or uncounted hours point to a band worse than the published
-  // one. Show this wherever the verdict is shown too.
+  // The first pollutant with a doubt in a band worse than the published one. Show this wherever the
+  // verdict is shown too.
   pub readonly may_be_worse: Size?,
   pub readonly standing: Standing,
   pub readonly put_over_by: Size?,  // the pollutant that puts a day with no band over the limit
@@ -46,8 +46,8 @@ fn Monitor.weigh(self, date: time.Date) -> List<Evidence> {
 
   claim every i in 0..result.size {
     every band: Size {
-      (result[i].suspected_band > band)
-        == may_be_above(@rules.pollutants[i], @series[i], date, band)
+      (result[i].doubted_band > band)
+        == has_doubt_above(@rules.pollutants[i], @series[i], date, band)
     }
   }
 
@@ -112,10 +112,10 @@ pub fn Monitor.bulletin(self, date: time.Date) -> Bulletin {
     }
   }
 
-  // Nor is it while any pollutant's stuck or uncounted hours say otherwise.
+  // Nor is it while a doubt is over it.
   claim every i in 0..@series.size {
     if result.standing == :within {
-      not may_be_above(@rules.pollutants[i], @series[i], date, @rules.limit_band())
+      not has_doubt_above(@rules.pollutants[i], @series[i], date, @rules.limit_band())
     }
   }
 
@@ -123,15 +123,15 @@ pub fn Monitor.bulletin(self, date: time.Date) -> Bulletin {
   // such pollutant.
   claim every i in 0..@series.size {
     if result.verdict is :published(top)
-        and may_be_above(@rules.pollutants[i], @series[i], date, top.band) {
-      result.may_be_worse is some(suspect) and suspect <= i
+        and has_doubt_above(@rules.pollutants[i], @series[i], date, top.band) {
+      result.may_be_worse is some(doubted) and doubted <= i
     }
   }
 
-  claim if result.may_be_worse is some(suspect) {
-    suspect < @series.size
+  claim if result.may_be_worse is some(doubted) {
+    doubted < @series.size
       and result.verdict is :published(top)
-      and may_be_above(@rules.pollutants[suspect], @series[suspect], date, top.band)
+      and has_doubt_above(@rules.pollutants[doubted], @series[doubted], date, top.band)
   }
 
   // The reductions aim at the next cleaner band, and leave out no pollutant that's above it.
@@ -178,7 +178,7 @@ pub fn Monitor.bulletin(self, date: time.Date) -> Bulletin {
     evidence: found,
     verdict: judged,
     proven_worse,
-    may_be_worse: verdict.first_suspect(found, worst.band),
+    may_be_worse: verdict.first_doubted(found, worst.band),
     standing,
     put_over_by: none,
     reductions: cuts,

@@ -60,7 +60,9 @@ proof fn spotless_gaps_show_nothing_new(
   spec best = Evidence(pollutant, spotless, date)
   claim best.proven <= proven and (best.average else 0) <= proven
   claim every band: Size {
-    if may_be_above(pollutant, spotless, date, band) { may_be_above(pollutant, patchy, date, band) }
+    if has_doubt_above(pollutant, spotless, date, band) {
+      has_doubt_above(pollutant, patchy, date, band)
+    }
   }
 
   filling_adds_zeros(patchy, spotless, last_hour(date), 24)
@@ -99,8 +101,8 @@ pub proof fn gaps_never_beat_spotless_air(patchy: Monitor, spotless: Monitor, da
   // Nor does a gap clear a doubt that spotless air would have left.
   claim every i, pollutant in patchy.rules.pollutants {
     every band: Size {
-      if may_be_above(pollutant, spotless.series[i], date, band) {
-        may_be_above(pollutant, patchy.series[i], date, band)
+      if has_doubt_above(pollutant, spotless.series[i], date, band) {
+        has_doubt_above(pollutant, patchy.series[i], date, band)
       }
     }
   } by {
@@ -188,7 +190,7 @@ proof fn trusted_hours_show_nothing_new(
   band: Size,
 ) {
   require trusts_stuck(pollutant, frozen, trusted, date), band < pollutant.breakpoints.size - 1
-  require not may_be_above(pollutant, frozen, date, band)
+  require not has_doubt_above(pollutant, frozen, date, band)
   require Evidence(pollutant, frozen, date).highest_known() <= pollutant.breakpoints[band]
 
   spec top = pollutant.breakpoints[band]
@@ -280,7 +282,7 @@ pub proof fn whole_days_raise_no_doubt(pollutant: Pollutant, series: Series, dat
 
   spec found = Evidence(pollutant, series, date)
   claim found.average is some(average) and found.proven <= average
-  claim found.suspected_band == 0
+  claim found.doubted_band == 0
 
   spec span = pollutant.average_hours
   whole_hours_leave_no_gaps(series, last_hour(date), 24)

@@ -10,8 +10,7 @@ pub type Shortfall =
   | no_required_pollutant
   // This pollutant's proven figure is in a worse band than the counted averages would give.
   | worse_than_counted(pollutant: Size, band: Size)
-  // The band would be within the limit, but this pollutant's stuck or uncounted hours say
-  // otherwise.
+  // The band would be within the limit, but a doubt about this pollutant is over it.
   | may_be_over(pollutant: Size)
 
 pub type Verdict = published(worst: Rating) | withheld(Shortfall)
@@ -142,9 +141,9 @@ pub fn worst_known(rules: Standard, evidence: [Evidence]) -> Rating {
     else panic("there's at least one pollutant")
 }
 
-// The first pollutant whose stuck or uncounted hours point to a band worse than this one.
-pub fn first_suspect(evidence: [Evidence], band: Size) -> Size? {
-  evidence.find_where(each => each.suspected_band > band)
+// The first pollutant with a doubt in a band worse than this one.
+pub fn first_doubted(evidence: [Evidence], band: Size) -> Size? {
+  evidence.find_where(each => each.doubted_band > band)
 }
 
 // `evidence` has an entry for each of the standard's pollutants, in order.
@@ -180,9 +179,9 @@ pub fn judge(rules: Standard, evidence: [Evidence]) -> Verdict {
     }
   }
 
-  // A band within the limit is never published against stuck or uncounted hours.
+  // A band within the limit is never published while a doubt is over it.
   claim if result is :published(top) and top.band <= rules.limit_band() {
-    every each in evidence { each.suspected_band <= rules.limit_band() }
+    every each in evidence { each.doubted_band <= rules.limit_band() }
   }
 
   // A band is only withheld for a true reason.
@@ -208,13 +207,13 @@ pub fn judge(rules: Standard, evidence: [Evidence]) -> Verdict {
       }
   }
 
-  claim if result is :withheld(:may_be_over(suspect)) {
-    suspect < evidence.size
-      and evidence[suspect].suspected_band > rules.limit_band()
-      and every i in 0..suspect { evidence[i].suspected_band <= rules.limit_band() }
+  claim if result is :withheld(:may_be_over(doubted)) {
+    doubted < evidence.size
+      and evidence[doubted].doubted_band > rules.limit_band()
+      and every i in 0..doubted { evidence[i].doubted_band <= rules.limit_band() }
   }
 
-  // Suspicion never withholds a band over the limit, or takes the place of another reason.
+  // A doubt never withholds a band over the limit, or takes the place of another reason.
   claim if result is :withheld(:may_be_over(_)) {
     has_enough_pollutants(rules, evidence)
       and worst_of(rules, evidence.map(each => each.average)) is some(top)
@@ -233,8 +232,8 @@ pub fn judge(rules: Standard, evidence: [Evidence]) -> Verdict {
   }
 
   limit = rules.limit_band()
-  if worst.band <= limit and first_suspect(evidence, limit) is some(suspect) {
-    return :withheld(:may_be_over(suspect))
+  if worst.band <= limit and first_doubted(evidence, limit) is some(doubted) {
+    return :withheld(:may_be_over(doubted))
   }
 
   :published(worst)

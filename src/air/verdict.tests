@@ -34,10 +34,10 @@ test "a band is withheld if hours that don't count prove a worse one" {
   expect judge(delhi(), day) == :withheld(:worse_than_counted(0, 2))
 }
 
-test "the first suspect is named, and not the worst" {
+test "the first pollutant in doubt is named, and not the worst" {
   var day = whole_days([20, 75, 20, 10])
-  day[1].suspected_band = 2
-  day[3].suspected_band = 5
+  day[1].doubted_band = 2
+  day[3].doubted_band = 5
   expect judge(delhi(), day) == :withheld(:may_be_over(1))
   expect judge(Standard { ..delhi(), limit: "Severe" }, day) is :published(_)
 }

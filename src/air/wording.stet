@@ -34,8 +34,8 @@ fn shortfall_text(rules: Standard, shortfall: Shortfall) -> Text {
       "{culprit} is at least {rules.bands[band].name}, but on too few valid hours to set the band."
     }
     :may_be_over(pollutant) => {
-      suspect = rules.pollutants[pollutant].name
-      "{suspect} may be over the limit, on hours that are stuck or too few to count."
+      doubted = rules.pollutants[pollutant].name
+      "{doubted} may be over the limit, on hours that are stuck or too few to count."
     }
   }
 }
@@ -46,8 +46,8 @@ fn higher_index_text(rules: Standard, proven: Rating) -> Text {
 }
 
 fn worse_band_text(rules: Standard, pollutant: Size) -> Text {
-  suspect = rules.pollutants[pollutant].name
-  "{suspect} may be in a worse band, on hours that are stuck or too few to count."
+  doubted = rules.pollutants[pollutant].name
+  "{doubted} may be in a worse band, on hours that are stuck or too few to count."
 }
 
 fn hot_spot_text(name: Str) -> Text { "Hot spot: {name} is over the limit." }
@@ -56,7 +56,7 @@ fn hot_spot_text(name: Str) -> Text { "Hot spot: {name} is over the limit." }
 fn notes(rules: Standard, day: Bulletin, hot_spots: [Text]) -> List<Text> {
   var sentences = hot_spots.map(name => hot_spot_text(name))
   if day.proven_worse is some(proven) { sentences.push(higher_index_text(rules, proven)) }
-  if day.may_be_worse is some(suspect) { sentences.push(worse_band_text(rules, suspect)) }
+  if day.may_be_worse is some(doubted) { sentences.push(worse_band_text(rules, doubted)) }
   if day.verdict is :withheld(shortfall) { sentences.push(shortfall_text(rules, shortfall)) }
   sentences
 }
