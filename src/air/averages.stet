@@ -1,6 +1,6 @@
 // Rolling averages over the hours that are valid.
+import ./clock { Hour }
 import ./scale { Concentration, Thousandths }
-import ./screening { Hour }
 import ./series { Series, Status }
 import ./standard { Pollutant, Span }
 

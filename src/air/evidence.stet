@@ -4,8 +4,8 @@ import ./averages {
   Window, hours_with, rolling_average, stuck_hours_in, stuck_total_in, total_in, valid_hours_in,
   window,
 }
+import ./clock { Hour, first_hour, last_hour }
 import ./scale { Concentration, band_of }
-import ./screening { Hour }
 import ./series { Series }
 import ./standard { Pollutant }
 
@@ -23,24 +23,6 @@ pub data Evidence {
 
 // The higher of the counted average and the proven figure.
 pub fn Evidence.highest_known(self) -> Concentration { max(@proven, @average else 0) }
-
-pub fn first_hour(date: time.Date) -> Hour {
-  claim result == 24 * date.day_number()
-
-  date.day_number() * 24
-}
-
-pub fn last_hour(date: time.Date) -> Hour {
-  claim result == 24 * (date.day_number() + 1) - 1
-
-  first_hour(date) + 23
-}
-
-// No hour belongs to two days, and none falls between one day and the next.
-pub proof fn days_share_out_the_hours(earlier: time.Date, later: time.Date) {
-  claim if earlier < later { last_hour(earlier) < first_hour(later) }
-  claim if time.days_between(earlier, later) == 1 { last_hour(earlier) + 1 == first_hour(later) }
-}
 
 // Whether the average that ends with this hour is one of those that can stand for the day.
 pub spec fn stands_for(pollutant: Pollutant, date: time.Date, last: Hour) -> Bool {

@@ -1,11 +1,11 @@
 // Where the library starts: add readings and calibration factors in any order, and then ask for the
 // monitors.
 import time
-import ./evidence { first_hour }
+import ./clock { Hour, first_hour }
 import ./monitor { Monitor }
 import ./placements { Itinerary, Placements, Rows }
 import ./scale { Name }
-import ./screening { Hour, Reading }
+import ./screening { Reading }
 import ./series { Calibration, Factor, Series }
 import ./standard { Standard }
 import ./tally { Period }

@@ -1,9 +1,9 @@
 // Shares out a monitor's hours among the neighborhoods that it stood in.
+import ./clock { Hour }
 import ./logbook { Logbook }
 import ./monitor { Monitor }
 import ./placements { Itinerary, Placements, Rows, names, stands_in }
 import ./scale { Concentration, Name }
-import ./screening { Hour }
 import ./series { Series }
 
 // A monitor as one neighborhood knows it. `local` has only the hours that it spent there.

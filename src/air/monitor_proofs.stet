@@ -2,8 +2,8 @@
 part of monitor
 
 import ./averages { hours_with, stuck_hours_in, stuck_total_in, total_in, valid_hours_in }
-import ./evidence { first_hour, is_proven_above, is_stuck_above, last_hour, stands_for }
-import ./screening { Hour }
+import ./clock { Hour, first_hour, last_hour }
+import ./evidence { is_proven_above, is_stuck_above, stands_for }
 import ./series { Status }
 import ./standard { Pollutant }
 

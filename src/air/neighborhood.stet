@@ -1,13 +1,12 @@
 // A neighborhood's monitors, their pooled hours, and its bulletin for each day.
 import time
-import ./evidence { first_hour }
+import ./clock { Hour, first_hour }
 import ./logbook { Logbook }
 import ./members { Member, are_members, was_read_in }
 import ./monitor { Bulletin, Monitor, Standing }
 import ./placements { Placements, names, stands_in }
 import ./pooling { is_pooled, statuses_at }
 import ./scale { Concentration, Name }
-import ./screening { Hour }
 import ./series { Series }
 import ./standard { Standard }
 import ./tally { Period, Tally }

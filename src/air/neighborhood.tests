@@ -1,4 +1,4 @@
-import ./evidence { first_hour }
+import ./clock { first_hour }
 import ./samples { about, date, delhi, hourly, logbook_of, placed, standard_of }
 import ./series { Status }
 

@@ -1,8 +1,7 @@
 // Where each monitor stands, from one date to the next.
 import time
-import ./evidence { first_hour }
+import ./clock { Hour, first_hour }
 import ./scale { Name }
-import ./screening { Hour }
 
 // The monitor was already put somewhere else on that date.
 pub data ConflictingPlace {}

@@ -1,6 +1,6 @@
 // Pools several monitors' hours of one pollutant into a single series.
+import ./clock { Hour }
 import ./scale { Concentration, Thousandths }
-import ./screening { Hour }
 import ./series { Series, Status }
 
 spec fn valid_count(statuses: [Status]) -> Int { statuses.count(each => each is :valid(_)) }

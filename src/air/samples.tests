@@ -1,12 +1,12 @@
 // Values that the tests of several modules share.
 import time
+import ./clock { Hour, first_hour }
 import ./evidence { Evidence, HourCounts }
 import ./logbook { Logbook }
 import ./monitor { Monitor }
 import ./placements { Placements }
 import ./rows { Row }
 import ./scale { Concentration, Name }
-import ./screening { Hour }
 import ./series { Series, Status }
 import ./sheets
 import ./standard { Pollutant, PollutantCount, Standard }
@@ -63,7 +63,7 @@ pub fn whole_days(averages: [Concentration?]) -> List<Evidence> {
 
 // A monitor with these hours from the start of 2026-11-01, in the example's order of pollutants.
 pub fn monitor_with(values: [List<Concentration?>]) -> Monitor {
-  start = evidence.first_hour(date("2026-11-01"))
+  start = first_hour(date("2026-11-01"))
   var all = values.map(hours => series_from(start, hours))
   all.grow_to(6, Series { hours: Map() })
   Monitor { name: "Okhla", rules: delhi(), series: all }

@@ -1,10 +1,8 @@
 // Finds the readings that can't be trusted.
 part screening_proofs
 
+import ./clock { Hour }
 import ./standard { Level, Millionths, Pollutant }
-
-// An hour on the local clock, counted from the start of 1970.
-pub type Hour = Int
 
 // What a monitor reported. `off_scale` stands for a number that's too large to hold.
 pub type Reading = measured(Millionths) | off_scale

@@ -1,6 +1,7 @@
 // One pollutant's hours at one monitor, screened and calibrated.
+import ./clock { Hour }
 import ./scale { Concentration, Thousandths }
-import ./screening { Hour, Reading, is_possible, is_stuck }
+import ./screening { Reading, is_possible, is_stuck }
 import ./standard { Level, Millionths, Pollutant }
 
 pub type Factor = Millionths where 0 < it <= 1000

@@ -1,3 +1,4 @@
+import ./clock { first_hour }
 import ./logbook { Logbook }
 import ./placements { Placements }
 import ./samples { date, delhi, hours_of, monitor_with, pm25, standard_of }
@@ -11,7 +12,7 @@ fn all_day(value: Concentration) -> List<Concentration?> { hours_of(24, value) }
 
 test "a bulletin names the pollutant, the reductions and the evidence" {
   var station = monitor_with([all_day(105.5), all_day(260), hours_of(21, 20), hours_of(1, 5)])
-  midnight = evidence.first_hour(date("2026-11-01"))
+  midnight = first_hour(date("2026-11-01"))
   station.series[2].hours[midnight + 22] = :stuck(999)
   station.series[2].hours[midnight + 23] = :impossible
   expect lines_for(station) == [

@@ -2,7 +2,7 @@
 // band within it, and any other that lies in a worse band brings a warning.
 import random
 import server/scenarios { run_command }
-import ../air/evidence { first_hour }
+import ../air/clock { first_hour }
 import ../air/monitor { Monitor }
 import ../air/samples { about, date, hourly, row_of, standard_of }
 import ../air/scale { Concentration, Thousandths }

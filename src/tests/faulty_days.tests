@@ -1,6 +1,6 @@
 // Draws days with every kind of hour, for the tests of gaps and of doubts.
 import random
-import ../air/evidence { first_hour }
+import ../air/clock { first_hour }
 import ../air/monitor { Monitor }
 import ../air/samples { date, hours_of, monitor_with, row_of }
 import ../air/scale { Concentration, Thousandths }

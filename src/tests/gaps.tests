@@ -2,7 +2,7 @@
 // if each of them had been spotless.
 import random
 import server/scenarios { run_command }
-import ../air/evidence { first_hour }
+import ../air/clock { first_hour }
 import ../air/monitor { Monitor }
 import ../air/samples { about, date, delhi, hourly, hours_of, monitor_with, row_of, standard_of }
 import ../air/scale { Concentration, Thousandths }
