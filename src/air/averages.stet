@@ -1,12 +1,12 @@
 // Rolling averages over the hours that are valid.
 import ./clock { Hour }
-import ./scale { Concentration, Thousandths }
+import ./scale { Concentration, Thousandths, max_concentration }
 import ./series { Series, Status }
-import ./standard { Pollutant, Span }
+import ./standard { Pollutant, Span, max_span }
 
 // An hour that a period can end with. It leaves out only the very ends of an Int, which no date is
 // near.
-pub type EndHour = Hour where Int.min_value() + 8784 <= it < Int.max_value()
+pub type EndHour = Hour where Int.min_value() + max_span <= it < Int.max_value()
 
 pub spec fn valid_value(series: Series, hour: Int) -> Concentration? {
   if series.hours.get(hour) is some(:valid(concentration)) { concentration } else { none }
@@ -36,7 +36,7 @@ pub spec fn hours_with(series: Series, last: Hour, span: Int, status: Status?) -
   range_list(last - span + 1, last + 1).count(hour => series.hours.get(hour) == status)
 }
 
-type Hours = Int where 0 <= it <= 8784
+type Hours = Int where 0 <= it <= max_span
 
 // All that a figure needs to know about some hours in a row.
 internal data Window {
@@ -49,8 +49,8 @@ internal data Window {
   stuck_total: Thousandths,
 }
   where valid + stuck + impossible + missing == span,
-    0 <= valid_total.units <= valid * 1_000_000_000_000,
-    0 <= stuck_total.units <= stuck * 1_000_000_000_000
+    0 <= valid_total.units <= valid * max_concentration.units,
+    0 <= stuck_total.units <= stuck * max_concentration.units
 
 internal fn window(series: Series, last: EndHour, span: Span) -> Window {
   claim result.span == span

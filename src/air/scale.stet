@@ -1,9 +1,13 @@
 // The table that converts a concentration to a band and an index value.
 import json { Json }
 
-// The upper bounds here are far above any real air or index. They keep the arithmetic exact.
 pub type Thousandths = Decimal(3)
-pub type Concentration = Thousandths where 0 <= it <= 1_000_000_000
+
+// The highest possible reading, a million, times the highest factor, a thousand.
+pub const max_concentration: Thousandths = 1_000_000_000
+
+// The upper bounds here are far above any real air or index. They keep the arithmetic exact.
+pub type Concentration = Thousandths where 0 <= it <= max_concentration
 pub type TopIndex = Int where 1 <= it <= 1_000_000
 
 // A name with a line break in it could pass for another line of a bulletin.

@@ -7,8 +7,10 @@ pub type Millionths = Decimal(6)
 // A value that a monitor could really report, before it's calibrated.
 pub type Level = Millionths where 0 <= it <= 1_000_000
 
-// From one hour to a leap year.
-pub type Span = Int where 1 <= it <= 8784
+// The longest average is of a leap year's hours.
+pub const max_span = 366 * 24
+
+pub type Span = Int where 1 <= it <= max_span
 pub type HoursOfDay = Int where 1 <= it <= 24
 pub type StuckHours = Int where it >= 2
 pub type PollutantCount = Int where it >= 1
