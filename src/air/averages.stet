@@ -62,10 +62,11 @@ internal fn window(series: Series, last: EndHour, span: Span) -> Window {
   claim result.stuck_total.units == stuck_total_in(series, last, span)
 
   first = last - span + 1
-  var valid = 0, stuck = 0, impossible = 0, missing = 0
+  var valid = 0, stuck = 0, impossible = 0
   var valid_total: Thousandths = 0, stuck_total: Thousandths = 0
   for hour in first..last + 1 {
-    invariant valid + stuck + impossible + missing == hour - first
+    invariant hour - first - valid - stuck - impossible
+      == range_list(first, hour).count(done => series.hours.get(done) is none)
     invariant valid_total.units
       == range_list(first, hour).sum(done => (valid_value(series, done) else 0).units)
     invariant stuck_total.units
@@ -82,10 +83,11 @@ internal fn window(series: Series, last: EndHour, span: Span) -> Window {
         stuck_total += concentration
       }
       some(:impossible) => impossible += 1
-      none => missing += 1
+      none => {}
     }
   }
 
+  missing = span - valid - stuck - impossible
   Window { span, valid, stuck, impossible, missing, valid_total, stuck_total }
 }
 

@@ -1,8 +1,8 @@
 // What one pollutant's readings say about one day.
-part evidence_specs
+part evidence_specs, evidence_proofs
 
 import time
-import ./averages { Window, rolling_average, valid_hours_in, window }
+import ./averages { Window, window }
 import ./clock { Hour, first_hour, last_hour }
 import ./scale { Concentration, band_of }
 import ./series { Series }
@@ -23,22 +23,18 @@ pub data Evidence {
 // The higher of the counted average and the proven figure.
 pub fn Evidence.highest_known(self) -> Concentration { max(@proven, @average else 0) }
 
-fn first_end(pollutant: Pollutant, date: time.Date) -> Hour {
-  match pollutant.daily {
-    :closing => last_hour(date)
-    :highest => first_hour(date)
-  }
+// Whether the period has enough valid hours, and so does the day that it stands for.
+fn is_counted(pollutant: Pollutant, day: Window, period: Window) -> Bool {
+  day.valid >= pollutant.min_hours_per_day and period.valid >= pollutant.min_hours_per_average
 }
 
-// The period's average, if it has enough valid hours, and so does the day that it stands for.
 fn counted_figure(pollutant: Pollutant, day: Window, period: Window) -> Concentration? {
   claim every level: Size {
     ((result else 0).units > level)
       == counts_above(pollutant, day.valid, period.valid, period.valid_total.units, level)
   }
 
-  if day.valid < pollutant.min_hours_per_day { return none }
-  period.mean(pollutant.min_hours_per_average)
+  if is_counted(pollutant, day, period) { period.mean() } else { none }
 }
 
 // Zeros in the missing hours may complete an average that leaves out the stuck and impossible ones,
@@ -57,6 +53,7 @@ fn proven_figure(pollutant: Pollutant, day: Window, period: Window) -> Concentra
         ))
   }
 
+  if period.stuck + period.impossible == 0 { return period.mean_with_zeros() }
   spotless = counted_figure(pollutant, day.with_spotless_gaps(), period.with_spotless_gaps())
   max(period.mean_with_zeros(), spotless else 0)
 }
@@ -86,24 +83,65 @@ fn doubt_by_stuck_hours(pollutant: Pollutant, day: Window, period: Window) -> Co
   )
 }
 
-proof fn figures_follow_the_rules(
-  pollutant: Pollutant,
-  series: Series,
-  date: time.Date,
-  last: Hour,
-) {
-  require first_hour(date) <= last <= last_hour(date)
-
-  spec day = window(series, last_hour(date), 24)
-  spec period = window(series, last, pollutant.average_hours)
-  claim every level: Size {
-    (proven_figure(pollutant, day, period).units > level)
-      == is_proven_above(pollutant, series, date, last, level)
+fn highest_average(pollutant: Pollutant, day: Window, periods: [Window]) -> Concentration? {
+  claim if result is some(top) {
+    any period in periods { counted_figure(pollutant, day, period) == top }
   }
 
+  claim every period in periods {
+    if counted_figure(pollutant, day, period) is some(mean) { result is some(top) and mean <= top }
+  }
+
+  var highest: Concentration? = none
+  for period in periods {
+    if counted_figure(pollutant, day, period) is some(mean) { highest = max(mean, highest else 0) }
+  }
+
+  highest
+}
+
+fn highest_proven(pollutant: Pollutant, day: Window, periods: [Window]) -> Concentration {
   claim every level: Size {
-    (doubt_by_stuck_hours(pollutant, day, period).units > level)
-      == is_stuck_above(pollutant, series, date, last, level)
+    (result.units > level)
+      == any period in periods { proven_figure(pollutant, day, period).units > level }
+  }
+
+  var highest: Concentration = 0
+  for period in periods {
+    highest = max(highest, proven_figure(pollutant, day, period))
+  }
+
+  highest
+}
+
+fn highest_doubt(pollutant: Pollutant, day: Window, periods: [Window]) -> Concentration {
+  spec by_means = doubt_by_means(day, periods.all(period => is_counted(pollutant, day, period)))
+  claim every level: Size {
+    (result.units > level)
+      == (by_means.units > level
+        or any period in periods { doubt_by_stuck_hours(pollutant, day, period).units > level })
+  }
+
+  var highest = doubt_by_means(day, periods.all(period => is_counted(pollutant, day, period)))
+  for period in periods {
+    highest = max(highest, doubt_by_stuck_hours(pollutant, day, period))
+  }
+
+  highest
+}
+
+// `periods` has the hours of each average that can stand for the day.
+fn Evidence.of_windows(pollutant: Pollutant, day: Window, periods: [Window]) -> Evidence {
+  Evidence {
+    hours: HourCounts {
+      valid: day.valid,
+      stuck: day.stuck,
+      impossible: day.impossible,
+      missing: day.missing,
+    },
+    average: highest_average(pollutant, day, periods),
+    proven: highest_proven(pollutant, day, periods),
+    doubted_band: band_of(pollutant.breakpoints, highest_doubt(pollutant, day, periods)),
   }
 }
 
@@ -115,100 +153,27 @@ pub fn Evidence.new(pollutant: Pollutant, series: Series, date: time.Date) -> Ev
   claim result.hours.valid + result.hours.stuck + result.hours.impossible + result.hours.missing
     == 24
   claim (result.average is not none) == has_enough_hours(pollutant, series, date)
-
-  // The day's figure is the highest of the averages that can stand for it.
-  claim if result.average is some(top) {
-    (any last in first_hour(date)..last_hour(date) + 1 {
-      stands_for(pollutant, date, last) and rolling_average(pollutant, series, last) == top
-    })
-      and every last in first_hour(date)..last_hour(date) + 1 {
-        if stands_for(pollutant, date, last)
-            and rolling_average(pollutant, series, last) is some(mean) {
-          mean <= top
-        }
-      }
-  }
-
-  // The proven figure is all that the valid hours prove, and no more.
-  claim every last in first_hour(date)..last_hour(date) + 1 {
-    if stands_for(pollutant, date, last) {
-      not is_proven_above(pollutant, series, date, last, result.proven.units)
-    }
-  }
-
-  claim result.proven == 0 or any last in first_hour(date)..last_hour(date) + 1 {
-    stands_for(pollutant, date, last)
-      and is_proven_above(pollutant, series, date, last, result.proven.units - 1)
-  }
-
+  claim if result.average is some(top) { is_highest_average(pollutant, series, date, top) }
+  claim is_proven_figure(pollutant, series, date, result.proven)
   claim every band: Size {
     (result.doubted_band > band) == has_doubt_above(pollutant, series, date, band)
   }
 
   day = window(series, last_hour(date), 24)
-  var average: Concentration? = none, proven: Concentration = 0
-  var doubt: Concentration = 0, is_all_counted = true
-  first = first_end(pollutant, date)
-  for last in first..last_hour(date) + 1 {
-    invariant every level: Size {
-      (proven.units > level)
-        == any done in first..last { is_proven_above(pollutant, series, date, done, level) }
+  span = pollutant.average_hours
+  match pollutant.daily {
+    :closing => {
+      // This is an array, so that a day with one average allocates nothing.
+      periods = [window(series, last_hour(date), span)]
+      proof periods_follow_the_rules(pollutant, series, date, periods)
+      Evidence.of_windows(pollutant, day, periods)
     }
-
-    invariant every level: Size {
-      (doubt.units > level)
-        == any done in first..last { is_stuck_above(pollutant, series, date, done, level) }
+    :highest => {
+      first = first_hour(date)
+      periods = List.filled_by(24, hour => window(series, first + hour, span))
+      prove every last in first..first + 24 { periods[last - first] == window(series, last, span) }
+      proof periods_follow_the_rules(pollutant, series, date, periods)
+      Evidence.of_windows(pollutant, day, periods)
     }
-
-    invariant if average is some(top) {
-      day.valid >= pollutant.min_hours_per_day
-        and any done in first..last { rolling_average(pollutant, series, done) == top }
-    }
-
-    invariant every done in first..last {
-      if day.valid >= pollutant.min_hours_per_day
-          and rolling_average(pollutant, series, done) is some(mean) {
-        average is some(top) and mean <= top
-      }
-    }
-
-    invariant every done in first..last {
-      average is not none
-        or day.valid < pollutant.min_hours_per_day
-        or valid_hours_in(series, done, pollutant.average_hours) < pollutant.min_hours_per_average
-    }
-
-    invariant is_all_counted == every done in first..last {
-      day.valid >= pollutant.min_hours_per_day
-        and valid_hours_in(series, done, pollutant.average_hours) >= pollutant.min_hours_per_average
-    }
-
-    proof figures_follow_the_rules(pollutant, series, date, last)
-    period = window(series, last, pollutant.average_hours)
-    match counted_figure(pollutant, day, period) {
-      some(mean) => average = max(mean, average else 0)
-      none => is_all_counted = false
-    }
-
-    proven = max(proven, proven_figure(pollutant, day, period))
-    doubt = max(doubt, doubt_by_stuck_hours(pollutant, day, period))
-  }
-
-  prove is_all_counted == not is_patchy(pollutant, series, date)
-  doubt = max(doubt, doubt_by_means(day, is_all_counted))
-  prove every band in 0..pollutant.breakpoints.size - 1 {
-    (doubt > pollutant.breakpoints[band]) == has_doubt_above(pollutant, series, date, band)
-  }
-
-  Evidence {
-    hours: HourCounts {
-      valid: day.valid,
-      stuck: day.stuck,
-      impossible: day.impossible,
-      missing: day.missing,
-    },
-    average,
-    proven,
-    doubted_band: band_of(pollutant.breakpoints, doubt),
   }
 }

@@ -2,7 +2,9 @@
 // it out, however alike they look, so that one slip can't change both.
 part of evidence
 
-import ./averages { hours_with, stuck_hours_in, stuck_total_in, total_in }
+import ./averages {
+  hours_with, rolling_average, stuck_hours_in, stuck_total_in, total_in, valid_hours_in,
+}
 
 // Whether the average that ends with this hour is one of those that can stand for the day.
 pub spec fn stands_for(pollutant: Pollutant, date: time.Date, last: Hour) -> Bool {
@@ -18,6 +20,24 @@ pub spec fn has_enough_hours(pollutant: Pollutant, series: Series, date: time.Da
     and any last in first_hour(date)..last_hour(date) + 1 {
       stands_for(pollutant, date, last)
         and valid_hours_in(series, last, pollutant.average_hours) >= pollutant.min_hours_per_average
+    }
+}
+
+// Whether `top` is the highest of the averages that can stand for the day.
+pub spec fn is_highest_average(
+  pollutant: Pollutant,
+  series: Series,
+  date: time.Date,
+  top: Concentration,
+) -> Bool {
+  (any last in first_hour(date)..last_hour(date) + 1 {
+    stands_for(pollutant, date, last) and rolling_average(pollutant, series, last) == top
+  })
+    and every last in first_hour(date)..last_hour(date) + 1 {
+      if stands_for(pollutant, date, last)
+          and rolling_average(pollutant, series, last) is some(mean) {
+        mean <= top
+      }
     }
 }
 
@@ -59,6 +79,24 @@ pub spec fn is_proven_above(
   hours = valid_hours_in(series, last, span) + hours_with(series, last, span, none)
   total = total_in(series, last, span)
   total > level * span or counts_above(pollutant, day_hours, hours, total, level)
+}
+
+// Whether the figure is all that the valid hours prove, and no more.
+pub spec fn is_proven_figure(
+  pollutant: Pollutant,
+  series: Series,
+  date: time.Date,
+  figure: Concentration,
+) -> Bool {
+  (every last in first_hour(date)..last_hour(date) + 1 {
+    if stands_for(pollutant, date, last) {
+      not is_proven_above(pollutant, series, date, last, figure.units)
+    }
+  })
+    and (figure == 0 or any last in first_hour(date)..last_hour(date) + 1 {
+      stands_for(pollutant, date, last)
+        and is_proven_above(pollutant, series, date, last, figure.units - 1)
+    })
 }
 
 // Whether the day or the average that ends with `last` has stuck hours, and that average would be
