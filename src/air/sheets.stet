@@ -113,64 +113,60 @@ fn open_sheet(text: Str, columns: [Text]) -> csv.Reader {
   rows
 }
 
-// The columns are monitor, time, pollutant and value.
-pub fn with_readings(take book: Logbook, text: Str) -> Logbook {
-  columns = csv.column_names<ReadingRow>()
+// Why a row is refused. `for_each_row` adds its line.
+data RowError { reason: Text }
+
+// Passes on each row that isn't empty, and stops at the first that's refused.
+fn for_each_row<Row: csv.Csv + Owned>(text: Str, add: fn(Row) fails RowError) {
+  columns = csv.column_names<Row>()
   sheet = without_ignored_repeats(text, columns)
   var rows = open_sheet(sheet, columns)
   while next_row(edit rows) {
     if rows.row.all(cell => cell.is_blank()) { continue }
-    row = rows.decode<ReadingRow>(csv.RecordOptions { trim_cells: true })
-    (date, hour) = parse_hour(row.time) else fail BadRow {
-      line: rows.line,
+    row = rows.decode<Row>(csv.RecordOptions { trim_cells: true })
+    add(row) catch e { fail BadRow { line: rows.line, reason: e.reason } }
+  }
+}
+
+// The columns are monitor, time, pollutant and value.
+pub fn with_readings(take book: Logbook, text: Str) -> Logbook {
+  for_each_row<ReadingRow>(text, row => {
+    (date, hour) = parse_hour(row.time) else fail RowError {
       reason: "the time must be the start of a local hour, as in 2026-11-01 13:00",
     }
 
     var reading: Reading? = none
     if not no_value.has(row.value.lower_ascii()) {
       reading = parse_reading(row.value)
-        else fail BadRow { line: rows.line, reason: "the value must be a number, or blank" }
+        else fail RowError { reason: "the value must be a number, or blank" }
     }
 
     book.add_reading(row.monitor, row.pollutant, date, hour, reading) catch e {
-      fail BadRow { line: rows.line, reason: "{row.pollutant}: {e.message}" }
+      fail RowError { reason: "{row.pollutant}: {e.message}" }
     }
-  }
+  })
 
   book
 }
 
 // The columns are monitor, pollutant, from and factor.
 pub fn with_calibrations(take book: Logbook, text: Str) -> Logbook {
-  columns = csv.column_names<FactorRow>()
-  sheet = without_ignored_repeats(text, columns)
-  var rows = open_sheet(sheet, columns)
-  while next_row(edit rows) {
-    if rows.row.all(cell => cell.is_blank()) { continue }
-    row = rows.decode<FactorRow>(csv.RecordOptions { trim_cells: true })
+  for_each_row<FactorRow>(text, row => {
     book.add_calibration(row.monitor, row.pollutant, row.from, row.factor) catch e {
-      fail BadRow { line: rows.line, reason: "{row.pollutant}: {e.message}" }
+      fail RowError { reason: "{row.pollutant}: {e.message}" }
     }
-  }
+  })
 
   book
 }
 
 // The columns are monitor, neighborhood and from. A blank neighborhood means nowhere.
 pub fn with_placements(take places: Placements, text: Str) -> Placements {
-  columns = csv.column_names<PlaceRow>()
-  sheet = without_ignored_repeats(text, columns)
-  var rows = open_sheet(sheet, columns)
-  while next_row(edit rows) {
-    if rows.row.all(cell => cell.is_blank()) { continue }
-    row = rows.decode<PlaceRow>(csv.RecordOptions { trim_cells: true })
+  for_each_row<PlaceRow>(text, row => {
     places.add(row.monitor, row.neighborhood, row.from) catch _ {
-      fail BadRow {
-        line: rows.line,
-        reason: "{row.monitor}: this date already has a different neighborhood",
-      }
+      fail RowError { reason: "{row.monitor}: this date already has a different neighborhood" }
     }
-  }
+  })
 
   places
 }
