@@ -4,9 +4,11 @@ import io
 import system
 import time
 import ./air/logbook { Logbook }
-import ./air/neighborhood
+import ./air/monitor { Monitor }
+import ./air/neighborhood { Neighborhood }
 import ./air/placements { Placements }
 import ./air/rows { Row }
+import ./air/scale { Name }
 import ./air/sheets
 import ./air/standard { Standard }
 import ./air/tally { Period }
@@ -74,87 +76,86 @@ fn choose_period(options: Options, recorded: Period?) -> Period {
   Period { first, last }
 }
 
-// A subject is a monitor or a neighborhood.
-fn print_report<Subject>(
-  subjects: [Subject],
+// What a report is about.
+trait Subject {
+  bulletin_text(self, date: time.Date) -> Text
+  tally_text(self, period: Period) -> Text
+  table_rows(self, period: Period) -> List<Row>
+}
+
+Monitor is Subject {
+  fn bulletin_text(self, date: time.Date) -> Text { wording.bulletin_text(self, date) }
+  fn tally_text(self, period: Period) -> Text { wording.tally_text(self, period) }
+  fn table_rows(self, period: Period) -> List<Row> { rows.of_monitor(self, period) }
+}
+
+Neighborhood is Subject {
+  fn bulletin_text(self, date: time.Date) -> Text { wording.neighborhood_bulletin_text(self, date) }
+  fn tally_text(self, period: Period) -> Text { wording.neighborhood_tally_text(self, period) }
+  fn table_rows(self, period: Period) -> List<Row> { rows.of_neighborhood(self, period) }
+}
+
+fn write_bulletins<S: Subject>(
+  subjects: [S],
   period: Period,
   tally_only: Bool,
-  bulletin_text: fn(Subject, time.Date) -> Text,
-  tally_text: fn(Subject, Period) -> Text,
+  add: fn([u8]) fails io.Error,
 ) {
-  io.with_stdout(
-    add => for i, subject in subjects {
-      if not tally_only {
-        if i > 0 { add("\n") }
-        for date in period.dates() { add(bulletin_text(subject, date) + "\n") }
-      }
-
-      add(tally_text(subject, period))
+  for i, subject in subjects {
+    if not tally_only {
+      if i > 0 { add("\n") }
+      for date in period.dates() { add(subject.bulletin_text(date) + "\n") }
     }
-  ) catch e {
-    fail Failure.write_failed("the output is incomplete: {e}")
+
+    add(subject.tally_text(period))
   }
 }
 
-fn print_table<Subject>(
-  subjects: [Subject],
-  period: Period,
-  rows_of: fn(Subject, Period) -> List<Row>,
+fn write_table<S: Subject>(subjects: [S], period: Period, add: fn([u8]) fails io.Error) {
+  add(rows.headings)
+  for subject in subjects {
+    for row in subject.table_rows(period) { add(row.line()) }
+  }
+}
+
+// `noun` says what the subjects are, and `uncovered` has the monitors with readings that no row of
+// neighborhoods covers. The warnings come after every refusal, so that a refused run gives none.
+fn report<S: Subject>(
+  options: Options,
+  book: Logbook,
+  subjects: [S],
+  noun: Str,
+  uncovered: [Name],
 ) {
+  if subjects.is_empty() { fail Failure.bad_data("the files name no {noun}") }
+  period = choose_period(options, book.period)
+  for name in book.monitors_without_readings() {
+    io.print_error("airbands: warning: {name} has calibration factors but no readings")
+  }
+
+  for name in uncovered {
+    io.print_error("airbands: warning: {name} has readings that no row of neighborhoods covers")
+  }
+
   io.with_stdout(add => {
-    add(rows.headings)
-    for subject in subjects {
-      for row in rows_of(subject, period) { add(row.line()) }
+    if options.csv {
+      write_table(subjects, period, add)
+    } else {
+      write_bulletins(subjects, period, options.tally_only, add)
     }
   }) catch e {
     fail Failure.write_failed("the output is incomplete: {e}")
   }
 }
 
-fn warn_of_unused_factors(book: Logbook) {
-  for name in book.monitors_without_readings() {
-    io.print_error("airbands: warning: {name} has calibration factors but no readings")
-  }
-}
-
-fn report_monitors(options: Options, book: Logbook) {
-  monitors = book.monitors()
-  if monitors.is_empty() { fail Failure.bad_data("the files name no monitor") }
-  period = choose_period(options, book.period)
-  warn_of_unused_factors(book)
-  if options.csv {
-    print_table(monitors, period, rows.of_monitor)
-  } else {
-    print_report(monitors, period, options.tally_only, wording.bulletin_text, wording.tally_text)
-  }
-}
-
-fn report_neighborhoods(options: Options, book: Logbook) {
-  places = load_placements(options.neighborhoods)
-  areas = neighborhood.gather(book, places)
-  if areas.is_empty() { fail Failure.bad_data("the files name no neighborhood") }
-  period = choose_period(options, book.period)
-  warn_of_unused_factors(book)
-  for name in book.monitors_not_covered(places) {
-    io.print_error("airbands: warning: {name} has readings that no row of neighborhoods covers")
-  }
-
-  if options.csv {
-    print_table(areas, period, rows.of_neighborhood)
-  } else {
-    print_report(
-      areas, period, options.tally_only, wording.neighborhood_bulletin_text,
-      wording.neighborhood_tally_text,
-    )
-  }
-}
-
 fn run(options: Options) {
   book = load(options)
   if options.neighborhoods.is_empty() {
-    report_monitors(options, book)
+    report(options, book, book.monitors(), "monitor", uncovered: [])
   } else {
-    report_neighborhoods(options, book)
+    places = load_placements(options.neighborhoods)
+    areas = neighborhood.gather(book, places)
+    report(options, book, areas, "neighborhood", uncovered: book.monitors_not_covered(places))
   }
 }
 
