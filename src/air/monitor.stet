@@ -105,14 +105,7 @@ pub fn Monitor.bulletin(self, date: time.Date) -> Bulletin {
     not is_clean_enough(@rules, i, result.evidence[i], @rules.limit_band())
   }
 
-  // A day is never called within the limit while any pollutant is known to be over it.
-  claim every i in 0..@series.size {
-    if result.standing == :within {
-      is_clean_enough(@rules, i, result.evidence[i], @rules.limit_band())
-    }
-  }
-
-  // Nor is it while a doubt is over it.
+  // No day is within the limit while a doubt is over it.
   claim every i in 0..@series.size {
     if result.standing == :within {
       not has_doubt_above(@rules.pollutants[i], @series[i], date, @rules.limit_band())

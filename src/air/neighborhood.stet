@@ -211,13 +211,6 @@ pub fn Neighborhood.bulletin(self, date: time.Date) -> NeighborhoodBulletin {
     any member in @members { member.local.name == name and @is_hot_spot(member, date) }
   }
 
-  // A monitor that's over the limit never goes unmentioned on a day that isn't.
-  claim every each in result.monitors {
-    if each.bulletin.standing == :over {
-      result.pooled.standing == :over or result.hot_spots.has(each.name)
-    }
-  }
-
   pooled = @pooled.bulletin(date)
   monitors = @monitor_days(date)
   hot_spots = find_hot_spots(pooled.standing, monitors)

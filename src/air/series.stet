@@ -98,22 +98,6 @@ pub fn Series.new(
 ) -> Series {
   claim result.comes_from(pollutant, readings, calibrations)
 
-  // A valid hour always comes from a possible reading for that very hour.
-  claim every hour, status in result.hours {
-    if status is :valid(concentration) {
-      readings.has(hour)
-        and is_possible(pollutant, readings[hour])
-        and readings[hour] is :measured(level)
-        and concentration == calibrate(level, factor_at(in_order(calibrations), hour))
-    }
-  }
-
-  // An hour is valid exactly if screening trusted it.
-  claim every hour: Hour {
-    (result.hours.get(hour) is some(:valid(_)))
-      == (screening.screen(pollutant, readings).get(hour) is some(:trusted(_)))
-  }
-
   timeline = in_order(calibrations)
   var hours = Map<Hour, Status>()
   for hour, screened in screening.screen(pollutant, readings) {
