@@ -4,7 +4,6 @@ part monitor_proofs
 import time
 import ./evidence { Evidence, has_enough_hours, has_doubt_above }
 import ./reductions { Reduction, is_clean_enough, is_exact, lists_each_once }
-import ./scale
 import ./series { Series }
 import ./standard { Standard }
 import ./verdict { Rating, Verdict }
@@ -175,41 +174,5 @@ pub fn Monitor.bulletin(self, date: time.Date) -> Bulletin {
     standing,
     put_over_by: none,
     reductions: cuts,
-  }
-}
-
-// If every cut in a bulletin is made and no pollutant rises, the day is in a cleaner band.
-pub proof fn cuts_reach_a_cleaner_band(station: Monitor, date: time.Date, later: [Evidence]) {
-  spec day = station.bulletin(date)
-
-  require later.size == station.series.size
-  require every i, each in later {
-    if each.average is some(average) {
-      average <= max(day.evidence[i].proven, day.evidence[i].average else 0)
-        and every cut in day.reductions { cut.pollutant != i or average <= cut.from - cut.amount() }
-    }
-  }
-
-  claim if day.verdict is :published(top)
-      and top.band > 0
-      and verdict.judge(station.rules, later) is :published(next) {
-    next.band < top.band
-  }
-
-  // The pollutant that now sets the band was either clean enough already, or has been cut.
-  if day.verdict is :published(top)
-      and top.band > 0
-      and verdict.judge(station.rules, later) is :published(next)
-      and later[next.pollutant].average is some(average) {
-    breakpoints = station.rules.pollutants[next.pollutant].breakpoints
-    prove scale.is_in_band(breakpoints, average, next.band)
-    prove average <= breakpoints[top.band - 1] by {
-      cases is_clean_enough(
-        station.rules,
-        next.pollutant,
-        day.evidence[next.pollutant],
-        top.band - 1,
-      )
-    }
   }
 }

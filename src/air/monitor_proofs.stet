@@ -1,9 +1,11 @@
-// Compares a day's bulletin with the one that it would have had if its sensors had done better.
+// Compares a day's bulletin with the one that it would have had if its sensors had done better,
+// or its cuts had been made.
 part of monitor
 
 import ./averages { hours_with, stuck_hours_in, stuck_total_in, total_in, valid_hours_in }
 import ./clock { Hour, first_hour, last_hour }
 import ./evidence { is_proven_above, is_stuck_above, stands_for }
+import ./scale
 import ./series { Status }
 import ./standard { Pollutant }
 
@@ -291,6 +293,42 @@ pub proof fn whole_days_raise_no_doubt(pollutant: Pollutant, series: Series, dat
       valid_hours_in(series, last, span) == span
         and stuck_hours_in(series, last, span) == 0
         and hours_with(series, last, span, none) == 0
+    }
+  }
+}
+
+// If every cut in a bulletin is made and no pollutant rises, the day is in a cleaner band.
+pub proof fn cuts_reach_a_cleaner_band(station: Monitor, date: time.Date, later: [Evidence]) {
+  spec day = station.bulletin(date)
+
+  require later.size == station.series.size
+  require every i, each in later {
+    if each.average is some(average) {
+      average <= max(day.evidence[i].proven, day.evidence[i].average else 0)
+        and every cut in day.reductions { cut.pollutant != i or average <= cut.from - cut.amount() }
+    }
+  }
+
+  claim if day.verdict is :published(top)
+      and top.band > 0
+      and verdict.judge(station.rules, later) is :published(next) {
+    next.band < top.band
+  }
+
+  // The pollutant that now sets the band was either clean enough already, or has been cut.
+  if day.verdict is :published(top)
+      and top.band > 0
+      and verdict.judge(station.rules, later) is :published(next)
+      and later[next.pollutant].average is some(average) {
+    breakpoints = station.rules.pollutants[next.pollutant].breakpoints
+    prove scale.is_in_band(breakpoints, average, next.band)
+    prove average <= breakpoints[top.band - 1] by {
+      cases is_clean_enough(
+        station.rules,
+        next.pollutant,
+        day.evidence[next.pollutant],
+        top.band - 1,
+      )
     }
   }
 }
