@@ -1,9 +1,9 @@
 // A monitor's bulletin for each day.
-part monitor_proofs
+part monitor_specs, monitor_proofs
 
 import time
-import ./evidence { Evidence, has_enough_hours, has_doubt_above }
-import ./reductions { Reduction, is_clean_enough, is_exact, lists_each_once }
+import ./evidence { Evidence }
+import ./reductions { Reduction }
 import ./series { Series }
 import ./standard { Standard }
 import ./verdict { Rating, Verdict }
@@ -39,20 +39,42 @@ fn Monitor.weigh(self, date: time.Date) -> List<Evidence> {
     result[i] == Evidence(@rules.pollutants[i], @series[i], date)
   }
 
-  claim every i in 0..result.size {
-    (result[i].average is not none) == has_enough_hours(@rules.pollutants[i], @series[i], date)
-  }
-
-  claim every i in 0..result.size {
-    every band: Size {
-      (result[i].doubted_band > band)
-        == has_doubt_above(@rules.pollutants[i], @series[i], date, band)
-    }
-  }
-
   var found = List<Evidence>()
   for i, pollutant in @rules.pollutants { found.push(Evidence(pollutant, @series[i], date)) }
   found
+}
+
+fn find_proven_worse(rules: Standard, found: [Evidence], judged: Verdict) -> Rating? {
+  require found.size == rules.pollutants.size
+
+  :published(top) = judged else return none
+  proven = verdict.worst_proven(rules, found)
+  if proven.index > top.index { proven } else { none }
+}
+
+fn find_may_be_worse(found: [Evidence], judged: Verdict) -> Size? {
+  :published(top) = judged else return none
+  verdict.first_doubted(found, top.band)
+}
+
+fn find_put_over_by(rules: Standard, found: [Evidence], judged: Verdict) -> Size? {
+  require found.size == rules.pollutants.size
+
+  if judged is :published(_) { return none }
+  known = verdict.worst_known(rules, found)
+  if known.band > rules.limit_band() { known.pollutant } else { none }
+}
+
+fn standing_of(rules: Standard, judged: Verdict, put_over_by: Size?) -> Standing {
+  match judged {
+    :published(top) => if top.band <= rules.limit_band() { :within } else { :over }
+    :withheld(_) => if put_over_by is none { :unknown } else { :over }
+  }
+}
+
+fn find_reductions(rules: Standard, found: [Evidence], judged: Verdict) -> List<Reduction> {
+  :published(top) = judged else return []
+  if top.band == 0 { [] } else { reductions.to_reach(rules, found, top.band - 1) }
 }
 
 pub fn Monitor.bulletin(self, date: time.Date) -> Bulletin {
@@ -62,117 +84,25 @@ pub fn Monitor.bulletin(self, date: time.Date) -> Bulletin {
   claim result.date == date and result.evidence == @weigh(date)
   claim result.verdict == verdict.judge(@rules, result.evidence)
 
-  // No band is published without the required number of valid hours and pollutants.
-  claim every i in 0..@series.size {
-    (result.evidence[i].average is not none)
-      == has_enough_hours(@rules.pollutants[i], @series[i], date)
-  }
-
-  claim if result.verdict is :published(_) {
-    verdict.has_enough_pollutants(@rules, result.evidence)
-  }
-
-  // No pollutant's valid hours prove a higher index than the bulletin gives.
-  claim every i in 0..@series.size {
-    if result.verdict is :published(top) {
-      verdict.rate(@rules, i, result.evidence[i].proven).index
-        <= (result.proven_worse else top).index
-    }
-  }
-
-  claim if result.proven_worse is some(proven) {
-    verdict.is_worst_proven(@rules, result.evidence, proven)
-      and result.verdict is :published(top)
-      and proven.index > top.index
-  }
-
-  claim match result.verdict {
-    :published(top) => result.standing
-      == if top.band <= @rules.limit_band() { :within } else { :over }
-    :withheld(:may_be_over(_)) => result.standing == :unknown
-    :withheld(_) => result.standing != :within
-  }
-
-  claim (result.put_over_by is not none)
-    == (result.verdict is :withheld(_) and result.standing == :over)
-  claim if result.put_over_by is some(culprit) {
-    culprit == verdict.worst_known(@rules, result.evidence).pollutant
-  }
-
-  // With or without a band, a day is over exactly if some pollutant is known to be.
-  claim (result.standing == :over) == any i in 0..@series.size {
-    not is_clean_enough(@rules, i, result.evidence[i], @rules.limit_band())
-  }
-
-  // No day is within the limit while a doubt is over it.
-  claim every i in 0..@series.size {
-    if result.standing == :within {
-      not has_doubt_above(@rules.pollutants[i], @series[i], date, @rules.limit_band())
-    }
-  }
-
-  // No band is published while a doubt points to a worse one, unless the bulletin names the first
-  // such pollutant.
-  claim every i in 0..@series.size {
-    if result.verdict is :published(top)
-        and has_doubt_above(@rules.pollutants[i], @series[i], date, top.band) {
-      result.may_be_worse is some(doubted) and doubted <= i
-    }
-  }
-
-  claim if result.may_be_worse is some(doubted) {
-    doubted < @series.size
-      and result.verdict is :published(top)
-      and has_doubt_above(@rules.pollutants[doubted], @series[doubted], date, top.band)
-  }
-
-  // The reductions aim at the next cleaner band, and leave out no pollutant that's above it.
-  claim if result.verdict is :published(top) and top.band > 0 {
-    (every cut in result.reductions { is_exact(@rules, result.evidence, top.band - 1, cut) })
-      and every i in 0..@series.size {
-        is_clean_enough(@rules, i, result.evidence[i], top.band - 1)
-          or any cut in result.reductions { cut.pollutant == i }
-      }
-  } else {
-    result.reductions.is_empty()
-  }
-
-  claim lists_each_once(result.reductions)
+  // These are the rules in monitor_specs.stet. The first follows from the claims of `Evidence.new`
+  // and `judge`, but is made here too, so that no change to those can quietly lose it.
+  claim result.rests_on_enough_evidence(self)
+  claim result.shows_proven_index(self)
+  claim result.has_true_standing(self)
+  claim result.heeds_doubts(self)
+  claim result.has_exact_reductions(self)
 
   found = @weigh(date)
   judged = verdict.judge(@rules, found)
-  :published(worst) = judged else {
-    known = verdict.worst_known(@rules, found)
-    is_over = known.band > @rules.limit_band()
-    return Bulletin {
-      date,
-      evidence: found,
-      verdict: judged,
-      proven_worse: none,
-      may_be_worse: none,
-      standing: if is_over { :over } else { :unknown },
-      put_over_by: if is_over { known.pollutant } else { none },
-      reductions: [],
-    }
-  }
-
-  cuts = if worst.band == 0 {
-    List<Reduction>()
-  } else {
-    reductions.to_reach(@rules, found, worst.band - 1)
-  }
-
-  standing: Standing = if worst.band <= @rules.limit_band() { :within } else { :over }
-  proven = verdict.worst_proven(@rules, found)
-  proven_worse = if proven.index > worst.index { proven } else { none }
+  put_over_by = find_put_over_by(@rules, found, judged)
   Bulletin {
     date,
-    evidence: found,
     verdict: judged,
-    proven_worse,
-    may_be_worse: verdict.first_doubted(found, worst.band),
-    standing,
-    put_over_by: none,
-    reductions: cuts,
+    proven_worse: find_proven_worse(@rules, found, judged),
+    may_be_worse: find_may_be_worse(found, judged),
+    standing: standing_of(@rules, judged, put_over_by),
+    put_over_by,
+    reductions: find_reductions(@rules, found, judged),
+    evidence: found,
   }
 }

@@ -5,7 +5,7 @@ part of monitor
 import ./averages { hours_with, stuck_hours_in, stuck_total_in, total_in, valid_hours_in }
 import ./clock { Hour, first_hour, last_hour }
 import ./evidence { is_proven_above, is_stuck_above, stands_for }
-import ./scale
+import ./scale { Concentration }
 import ./series { Status }
 import ./standard { Pollutant }
 
@@ -13,6 +13,21 @@ import ./standard { Pollutant }
 spec fn reach(pollutant: Pollutant, date: time.Date) -> Int {
   first_end = if pollutant.daily is :closing { last_hour(date) } else { first_hour(date) }
   min(first_hour(date), first_end - pollutant.average_hours + 1)
+}
+
+proof fn proven_is_at_most(
+  pollutant: Pollutant,
+  series: Series,
+  date: time.Date,
+  top: Concentration,
+) {
+  require every last in first_hour(date)..last_hour(date) + 1 {
+    if stands_for(pollutant, date, last) {
+      not is_proven_above(pollutant, series, date, last, top.units)
+    }
+  }
+
+  claim Evidence(pollutant, series, date).proven <= top
 }
 
 // Whether `spotless` has a valid zero for each hour that `patchy` is missing, and is otherwise the
@@ -83,6 +98,8 @@ proof fn spotless_gaps_show_nothing_new(
       not is_proven_above(pollutant, spotless, date, last, proven.units)
     }
   }
+
+  proven_is_at_most(pollutant, spotless, date, proven)
 }
 
 // A missing hour never counts as clean air, whatever other hours are stuck or impossible.
@@ -219,7 +236,7 @@ proof fn trusted_hours_show_nothing_new(
     }
   }
 
-  prove found.proven <= top
+  proven_is_at_most(pollutant, trusted, date, top)
   spec own = Evidence(pollutant, frozen, date)
   prove every last in first_hour(date)..last_hour(date) + 1 {
     if stands_for(pollutant, date, last)
@@ -294,6 +311,18 @@ pub proof fn whole_days_raise_no_doubt(pollutant: Pollutant, series: Series, dat
         and stuck_hours_in(series, last, span) == 0
         and hours_with(series, last, span, none) == 0
     }
+  }
+
+  if found.average is some(average) {
+    prove every last in first_hour(date)..last_hour(date) + 1 {
+      if stands_for(pollutant, date, last) {
+        averages.rolling_average(pollutant, series, last) is some(mean)
+          and mean <= average
+          and total_in(series, last, span) <= average.units * span
+      }
+    }
+
+    proven_is_at_most(pollutant, series, date, average)
   }
 }
 
