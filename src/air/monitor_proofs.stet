@@ -87,16 +87,6 @@ proof fn spotless_gaps_show_nothing_new(
     if stands_for(pollutant, date, last) {
       has_zeros_added(patchy, spotless, last, pollutant.average_hours)
     }
-  } by {
-    if stands_for(pollutant, date, last) {
-      filling_adds_zeros(patchy, spotless, last, pollutant.average_hours)
-    }
-  }
-
-  prove every last in first_hour(date)..last_hour(date) + 1 {
-    if stands_for(pollutant, date, last) {
-      not is_proven_above(pollutant, spotless, date, last, proven.units)
-    }
   }
 
   proven_is_at_most(pollutant, spotless, date, proven)
@@ -230,12 +220,6 @@ proof fn trusted_hours_show_nothing_new(
     }
   }
 
-  prove every last in first_hour(date)..last_hour(date) + 1 {
-    if stands_for(pollutant, date, last) {
-      not is_proven_above(pollutant, trusted, date, last, top.units)
-    }
-  }
-
   proven_is_at_most(pollutant, trusted, date, top)
   spec own = Evidence(pollutant, frozen, date)
   prove every last in first_hour(date)..last_hour(date) + 1 {
@@ -322,6 +306,7 @@ pub proof fn whole_days_raise_no_doubt(pollutant: Pollutant, series: Series, dat
       }
     }
 
+    // With no gaps to fill, each period proves just its own average.
     proven_is_at_most(pollutant, series, date, average)
   }
 }
