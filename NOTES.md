@@ -39,7 +39,11 @@ Rules 1 to 9 hold of a monitor's days, and of a neighborhood's on its pooled hou
   hold.
 - Names of monitors, neighborhoods and pollutants have to match exactly, apart from spaces around a
   CSV cell. Column names may be in any case, and those of ignored columns may repeat.
-- A lone carriage return in a cell is a line break too.
+- Two rows of neighborhoods that differ for one monitor and date are refused, and so are sheets that
+  together name no neighborhood.
+- A sheet is refused if any cell or heading has a line break or a lone carriage return in it, even in
+  a column that's ignored, since two stray quotes would otherwise hide the rows between them. The
+  message gives the line where that row begins.
 - To keep the arithmetic exact, a standard or factor is refused beyond these bounds: a possible
   reading or a top index of a million, a breakpoint of a billion or with more than three decimal
   places, an average of 8,784 hours, and a factor of 1,000 or with more than six places. A factor has
@@ -55,26 +59,50 @@ Rules 1 to 9 hold of a monitor's days, and of a neighborhood's on its pooled hou
   averaged, so hours of 59.9995 and 60.0005 in turn are over a breakpoint of 60.
 - The index is linear between breakpoints, starting from 0. A concentration on a breakpoint is in the
   cleaner band. Past the last breakpoint, the band is the last one and the index keeps rising.
+- A pollutant's proven figure is the higher of two. One is its average with every hour that isn't
+  valid taken as zero. The other is the figure at which it would be counted, if any, were all its
+  missing hours valid zeros, with its stuck and impossible hours left out.
+- A pollutant has these doubts, which are calibrated and rounded as usual:
+  - the mean of the day's valid hours, if it isn't counted, or if any average that could stand for
+    its day has too few valid hours;
+  - the mean of the day's valid and stuck hours together, if any of them is stuck; and
+  - the counted average and proven figure that it would have if its stuck hours were valid, including
+    the evening before's.
+- A monitor's readings are screened and calibrated regardless of its moves, and pooled hours aren't
+  screened again. A pooled hour is valid if any monitor's is, with the mean of the valid values
+  rounded up to three places. Failing that it's stuck if any is, with the highest stuck value, then
+  impossible if any is, and otherwise missing.
 - A monitor that comes back to a neighborhood is judged on its earlier hours there too, if an average
   reaches back that far. One that has left is no hot spot, whatever its last evening was like.
 
 ### Writing the report
 
-- Monitors are printed in order of name. One that's named only in the calibration file, or only by
-  blank readings, is reported with unknown days.
+- Monitors and neighborhoods are printed in order of name. A monitor that's named only in the
+  calibration file, or only by blank readings, is reported with unknown days.
 - Every neighborhood that a row names is reported, even if no monitor stands there during the period,
   or there are no readings at all. Readings taken nowhere still set the period, and a row's date
   never does.
-- If a proven figure has a higher index in the published band, the band stands, and the next line
-  after any hot spots gives that index and its pollutant. If a counted pollutant's proven figure is
-  above its counted average, its own line says so.
-- A pollutant whose proven figure is above the next cleaner band gets a reduction even if it isn't
-  counted, worded "at least".
-- A row's note has the bulletin's sentences in the bulletin's order, with a space between them: each
-  hot spot, and then the higher proven index and the warning of a worse band, or else the reason that
-  there's no band.
+- If pollutants tie on the whole-number index, the first in the standard is named. So is the first,
+  and not the worst, of those whose doubts withhold a band or bring a warning.
+- A day that's over the limit without a band names the pollutant with the highest known index, and
+  gives no overall index and no reductions.
+- If a proven figure has a higher index in the published band, the band stands, and the bulletin
+  gives that index and its pollutant. If a counted pollutant's proven figure is above its counted
+  average, its own line says so.
+- A reduction is worded "at least" if its pollutant isn't counted, or if its proven figure is above
+  its counted average.
+- A bulletin's first line is followed by each hot spot, and then by the higher proven index and the
+  warning of a worse band, or else by the reason that there's no band. A row's note has the same
+  sentences in the same order, with a space between them, so it begins with `Hot spot:` on a day that
+  has one.
+- The table is in the report's order. It's UTF-8 with no byte-order mark, and each row ends with a
+  line feed. A cell is quoted only if it has a comma, a quote or a line break in it, and its quotes
+  are doubled.
 - Every count in a report is written without separators, as in "13150 days".
-- Warnings come before the report, and not at all if the run is refused. A reading outside `--from`
-  and `--to` is enough to prevent the warning of factors without readings, or to cause the one of
-  readings that no row of neighborhoods covers. So is a stuck or impossible reading.
+- Warnings on standard error come before the report, and not at all if the run is refused. They
+  change neither the report nor the exit code. Those of factors without readings come first, and each
+  kind is in order of name.
+- Any row of readings prevents the warning of factors without readings, even one that's blank. Any
+  reading can cause the warning that no row of neighborhoods covers it, but a missing value can't. For
+  both, a reading counts even if it's stuck, impossible or outside `--from` and `--to`.
 - `--csv` with `--tally-only` is refused before any file is read.
